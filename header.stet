@@ -1,0 +1,39 @@
+// The first word of an object, which its links and then its data words follow.
+//
+//     in place:  0 | size, 15 bits | link count, 16 bits
+//     moved:     1 | new address, 31 bits
+
+const moved_bit: u32 = 1 << 31
+
+// These two limits come from the widths of the header's fields.
+pub const max_object_size = (1 << 15) - 1
+pub const max_address = (1 << 31) - 1
+
+// A number of words, which includes the header.
+pub type ObjectSize = Int where 1 <= it <= max_object_size
+
+pub fn in_place(size: ObjectSize, links: Size) -> u32 {
+  require links < size
+  claim not is_moved(result) and size_of(result) == size and link_count(result) == links
+
+  u32(size * 0x1_0000 + links)
+}
+
+pub fn moved_to(address: u32) -> u32 {
+  require address <= max_address
+  claim is_moved(result) and new_address(result) == address
+
+  address + moved_bit
+}
+
+pub fn is_moved(header: u32) -> Bool { header >= moved_bit }
+
+pub fn new_address(header: u32) -> u32 {
+  require is_moved(header)
+
+  header - moved_bit
+}
+
+pub fn size_of(header: u32) -> Int { Int(header / 0x1_0000) }
+
+pub fn link_count(header: u32) -> Int { Int(header % 0x1_0000) }
