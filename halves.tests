@@ -1,5 +1,5 @@
 test "objects are laid out from the end of the half, each with its links before its data" {
-  var halves = Halves(root_count: 2, half_size: 10)
+  var halves = Halves(root_count: 2, half_size: 10, largest_object: 6)
   expect halves.memory.size == 23 and halves.memory[..3] == [null, null, null]
   expect halves.root_slot(1) == 2
 
@@ -9,4 +9,59 @@ test "objects are laid out from the end of the half, each with its links before 
   expect halves.link_slot(object, 0) == 8 and halves.word_slot(object, 2) == 12
 
   expect halves.place(size: 4, link_count: 0) == 3 and halves.gap() == 0
+}
+
+// A cycle has just begun. Both roots lead to a ring of two objects, which hold 11 and 22, and a
+// third object is garbage. Each of the three takes three words.
+fn flipped_ring() -> Halves {
+  var halves = Halves(root_count: 2, half_size: 12, largest_object: 3)
+  first = halves.place(size: 3, link_count: 1)
+  second = halves.place(size: 3, link_count: 1)
+  garbage = halves.place(size: 3, link_count: 1)
+  for (object, link, word) in [(first, second, 11), (second, first, 22), (garbage, first, 33)] {
+    halves.store(halves.link_slot(object, 0), link)
+    halves.store(halves.word_slot(object, 0), u32(word))
+  }
+
+  for index in 0..2 { halves.store(halves.root_slot(index), first) }
+  halves.flip()
+  halves
+}
+
+test "an object is copied when it's first touched, and only then" {
+  var halves = flipped_ring()
+  expect halves.copied() == 0
+
+  expect halves.follow(halves.root_slot(0)) == (15, 3)
+  expect halves.follow(halves.root_slot(0)) == (15, 0)
+  expect halves.follow(halves.root_slot(1)) == (15, 0)
+  expect halves.follow(halves.link_slot(15, 0)) == (18, 3)
+  expect halves.follow(halves.link_slot(18, 0)) == (15, 0)
+}
+
+test "a scan of any pace copies what's reachable, and leaves the garbage" {
+  effort = each(1..15)
+  var halves = flipped_ring(), steps = 0
+  while halves.is_collecting() { steps += halves.scan(effort) }
+
+  // That's two roots, two headers, two links and six copied words.
+  expect steps == 12 and halves.copied() == 6
+  expect halves.memory[1..3] == [15, 15]
+  expect halves.memory[16..18] == [18, 11] and halves.memory[19..21] == [15, 22]
+}
+
+test "room is kept for the whole from-space until the cycle ends" {
+  var halves = flipped_ring()
+  expect halves.room() == 3
+  _ = halves.scan(1)
+  expect halves.room() == 3
+  _ = halves.scan(100)
+  expect halves.room() == 6
+}
+
+test "the from-space is exactly one half" {
+  halves = flipped_ring()
+  for address in 0..27 {
+    expect halves.is_in_from_space(u32(address)) == (3 <= address < 15)
+  }
 }
