@@ -1,0 +1,100 @@
+// Decides when a cycle starts, and how much of it each allocation has to do.
+//
+// A half's spare words, those beyond the live limit, are split in two. A cycle starts when less
+// than one part is free, and its allocations have to fit in what's free then. So when it ends, the
+// live data and those allocations leave about one part free again, which is room for the next.
+import ./halves { Position }
+import ./header { ObjectSize, max_address }
+
+// What a program declares about its heap. Sizes are in 32-bit words, and an object takes one word
+// for its header, one for each link and one for each word of data.
+pub data Limits {
+  // The size of each half. The more of it that's spare, the less each allocation has to copy.
+  half_size: Position,
+
+  // The most that's ever reachable from the roots and the object that's being allocated.
+  live_limit: Position,
+
+  // An object is copied whole, so the longest call grows with this.
+  largest_object: ObjectSize,
+  root_count: Position,
+}
+
+pub type BadLimits = half_too_small(Int) | too_much_memory
+
+pub BadLimits is Shown {
+  fn text(self) -> Text {
+    match self {
+      :half_too_small(needed) => "half_size has to be at least {needed} for these limits"
+      :too_much_memory => "the roots and both halves have to take fewer than {max_address} words"
+    }
+  }
+}
+
+// Steps of collection for each word that's allocated.
+type Rate = Int where 0 <= it <= 3 * max_address
+
+pub type Pace {
+  pub readonly limits: Limits,
+
+  // A cycle starts once an allocation has left less room than this.
+  pub readonly low_room: Position,
+
+  // The rate that finishes the longest cycle in the least room.
+  pub readonly top_rate: Rate,
+}
+  claim @limits.live_limit + 2 * @low_room <= @limits.half_size
+  claim @low_room > @limits.largest_object
+  claim @is_on_time(
+    work_left: @limits.root_count + 2 * @limits.live_limit,
+    room: @low_room - @limits.largest_object,
+  )
+
+pub fn Pace.new(limits: Limits) -> Pace fails BadLimits {
+  claim succeeds
+    == (limits.half_size - limits.live_limit >= 2 * limits.largest_object + 2
+      and limits.root_count + 2 * limits.half_size < max_address)
+  claim if succeeds { result.limits == limits }
+
+  // The allocation that starts a cycle can be of the largest size, and has to leave a word of room.
+  needed = limits.live_limit + 2 * (limits.largest_object + 1)
+  if limits.half_size < needed { fail :half_too_small(needed) }
+  if halves.total_size(limits.root_count, limits.half_size) > max_address { fail :too_much_memory }
+
+  low_room = (limits.half_size - limits.live_limit) / 2
+  most_work = limits.root_count + 2 * limits.live_limit
+  Pace { limits, low_room, top_rate: most_work.ceil_div(low_room - limits.largest_object) }
+}
+
+// The most steps that a cycle can still take: one for each word that's waiting to be scanned, and
+// two for each that may yet be copied. Once more than the live limit has been copied, the only
+// bound that's left is what the from-space held.
+pub fn Pace.work_left(self, unscanned: Int, copied: Int, from_used: Int) -> Int {
+  most_live = if copied <= @limits.live_limit { @limits.live_limit } else { from_used }
+  unscanned + 2 * (most_live - copied)
+}
+
+pub fn Pace.max_effort(self) -> Size { @top_rate * @limits.largest_object }
+
+// The steps that an allocation has to take: its share of the work that's left, in proportion to the
+// part of the remaining room that it takes.
+pub fn Pace.effort(self, size: ObjectSize, work_left: Size, room: Size) -> Size {
+  require size <= @limits.largest_object
+  claim result <= @max_effort()
+
+  // A cycle that's on time stays on time, and ends no later than its room does.
+  claim if @is_on_time(work_left, room) {
+    if size < room { @is_on_time(work_left - result, room - size) } else { result >= work_left }
+  }
+
+  if size > room { return @max_effort() }
+
+  // The share is only above the top rate if the program is over its limit. Then it's better to
+  // refuse an allocation later than to take too long now.
+  min(work_left.ceil_div(room), @top_rate) * size
+}
+
+// Whether the work can be done in the room that's left, without going above the top rate.
+pub spec fn Pace.is_on_time(self, work_left: Int, room: Int) -> Bool {
+  work_left <= @top_rate * room
+}

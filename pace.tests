@@ -1,0 +1,34 @@
+const limits = Limits { half_size: 3020, live_limit: 1000, largest_object: 10, root_count: 4 }
+
+test "the top rate fits the longest cycle into half of the spare words" {
+  pace = Pace(limits)
+  expect pace.low_room == 1010 and pace.top_rate == 3 and pace.max_effort() == 30
+}
+
+test "effort rises as the room shrinks, but not past the top rate" {
+  pace = Pace(limits)
+  expect pace.effort(size: 4, work_left: 600, room: 900) == 4
+  expect pace.effort(size: 4, work_left: 600, room: 300) == 8
+  expect pace.effort(size: 4, work_left: 600, room: 299) == 12
+  expect pace.effort(size: 4, work_left: 600, room: 4) == 12
+  expect pace.effort(size: 4, work_left: 600, room: 0) == 30
+}
+
+test "the work that's left is judged by the live limit until that's known to be wrong" {
+  pace = Pace(limits)
+  expect pace.work_left(unscanned: 7, copied: 400, from_used: 2015) == 1207
+  expect pace.work_left(unscanned: 7, copied: 1000, from_used: 2015) == 7
+  expect pace.work_left(unscanned: 7, copied: 1015, from_used: 2015) == 2007
+}
+
+test "limits that can't be met are refused" {
+  expect Pace(Limits { ..limits, half_size: 1022 }) succeeds
+  expect Pace(Limits { ..limits, half_size: 1021 }) fails :half_too_small(1022)
+  expect Pace(Limits { ..limits, half_size: (1 << 30) - 3 }) succeeds
+  expect Pace(Limits { ..limits, half_size: (1 << 30) - 2 }) fails :too_much_memory
+}
+
+test "a refusal says what to change" {
+  expect "{BadLimits.half_too_small(1022)}" == "half_size has to be at least 1022 for these limits"
+  expect "{BadLimits.too_much_memory}".ends_with("fewer than 2147483647 words")
+}
