@@ -48,6 +48,25 @@ pub Refusal is Shown {
   }
 }
 
+// The calls whose length varies. Each of the others reads or writes a single word.
+pub type CallKind = allocate | link | root
+
+// A step is one word that's written, copied or scanned.
+pub data Call { kind: CallKind, steps: Int }
+
+pub data Report {
+  // The first of the longest calls so far, or none if nothing has been allocated.
+  longest_call: Call?,
+
+  // No call can take more steps than this. It depends only on the limits.
+  step_bound: Int,
+  cycles_started: Int,
+
+  // The most words that one cycle has copied. If it's above the live limit, the program has been
+  // over that limit. Live data may have peaked higher between two flips.
+  most_copied: Int,
+}
+
 // It's unique because a copy that was made by accident would be one very long pause.
 pub unique type CopyingHeap {
   halves: Halves,
@@ -55,6 +74,11 @@ pub unique type CopyingHeap {
 
   // Counts allocations, and so tells a valid Ref from one that has expired.
   generation: Int = 0,
+  longest_call: Call = Call { kind: :allocate, steps: 0 },
+  cycles_started: Int = 0,
+
+  // This leaves out the latest cycle, whose count is still in `halves`.
+  most_copied_earlier: Int = 0,
 }
 
 // Takes all the memory that the heap will ever use. This is the one call that isn't short, so make
@@ -72,27 +96,27 @@ pub fn CopyingHeap.new(limits: Limits) -> CopyingHeap fails BadLimits {
 // It only fails with :full if live data has gone over the limit. Nothing is lost then, and a
 // refused call still does its share of collecting, so drop some data and call again until it works.
 pub fn CopyingHeap.allocate(edit self, links: [Ref?], words: [u32]) -> Ref fails Refusal {
-  object = @reserve(links.size, words.size)
+  (object, steps) = @reserve(links.size, words.size)
   for index, link in links { @halves.store(Int(object) + 1 + index, @link_to(link)) }
   for index, word in words { @halves.store(Int(object) + 1 + links.size + index, word) }
-  @publish(object)
+  @publish(object, steps)
 }
 
 // Like allocate, for an object whose links are all none and whose words are all 0.
 pub fn CopyingHeap.allocate_blank(edit self, link_count: Size, word_count: Size) -> Ref
     fails Refusal {
-  object = @reserve(link_count, word_count)
+  (object, steps) = @reserve(link_count, word_count)
   for index in 0..link_count + word_count { @halves.store(Int(object) + 1 + index, 0) }
-  @publish(object)
+  @publish(object, steps)
 }
 
 // Reading a root or a link may move the object that it leads to, which is why these edit the heap.
 // In all of the calls below, an index that's out of range or a Ref that has expired is a panic.
 
-pub fn CopyingHeap.root(edit self, index: Int) -> Ref? { @follow(@halves.root_slot(index)) }
+pub fn CopyingHeap.root(edit self, index: Int) -> Ref? { @follow(@halves.root_slot(index), :root) }
 
 pub fn CopyingHeap.link(edit self, object: Ref, index: Int) -> Ref? {
-  @follow(@halves.link_slot(@address_of(object), index))
+  @follow(@halves.link_slot(@address_of(object), index), :link)
 }
 
 pub fn CopyingHeap.word(self, object: Ref, index: Int) -> u32 {
@@ -115,6 +139,25 @@ pub fn CopyingHeap.link_count(self, object: Ref) -> Int { @halves.link_count(@ad
 
 pub fn CopyingHeap.word_count(self, object: Ref) -> Int { @halves.word_count(@address_of(object)) }
 
+pub fn CopyingHeap.report(self) -> Report {
+  Report {
+    longest_call: if @longest_call.steps > 0 { @longest_call } else { none },
+    step_bound: @step_bound(),
+    cycles_started: @cycles_started,
+    most_copied: @most_copied(),
+  }
+}
+
+// At worst, an allocation makes its full effort and handles three of the largest objects: the one
+// that takes the scan past its effort, the new one, and the new one again when it moves in a flip.
+fn CopyingHeap.step_bound(self) -> Int { @pace.max_effort() + 3 * @pace.limits.largest_object }
+
+fn CopyingHeap.most_copied(self) -> Int { max(@most_copied_earlier, @halves.copied()) }
+
+fn CopyingHeap.record(edit self, kind: CallKind, steps: Int) {
+  if steps > @longest_call.steps { @longest_call = Call { kind, steps } }
+}
+
 fn CopyingHeap.address_of(self, object: Ref) -> u32 {
   if object.generation != @generation { expired() }
   object.address
@@ -124,38 +167,51 @@ fn CopyingHeap.link_to(self, target: Ref?) -> u32 {
   if target is some(object) { @address_of(object) } else { null }
 }
 
-inline fn CopyingHeap.follow(edit self, slot: Int) -> Ref? {
-  (address, _) = @halves.follow(slot)
+inline fn CopyingHeap.follow(edit self, slot: Int, kind: CallKind) -> Ref? {
+  (address, copied) = @halves.follow(slot)
+  if copied > 0 { @record(kind, 1 + copied) }
   if address == null { none } else { Ref { address, generation: @generation } }
 }
 
-// The first part of an allocation does its share of the cycle, and then places the object.
-inline fn CopyingHeap.reserve(edit self, link_count: Size, word_count: Size) -> u32 {
+// The first part of an allocation does its share of the cycle, and then places the object. Returns
+// the object's address, and the steps that the call will have taken once it has filled it in.
+inline fn CopyingHeap.reserve(edit self, link_count: Size, word_count: Size) -> (u32, Int) {
   size = 1 + link_count + word_count
   if size > @pace.limits.largest_object { fail Refusal.too_large }
-  if @halves.is_collecting() { _ = @collect_for(size) }
+  steps = if @halves.is_collecting() { @collect_for(size) } else { 0 }
 
   if size > @halves.room() {
     // Only a new cycle can find out whether the program has dropped something.
-    if not @halves.is_collecting() { @halves.flip() }
-    @generation += 1
+    if not @halves.is_collecting() { @start_cycle() }
+    @end_allocation(steps)
     fail Refusal.full
   }
 
-  @halves.place(size, link_count)
+  (@halves.place(size, link_count), steps + size)
 }
 
 // The last part of an allocation starts a cycle if one is due. The flip comes after the links have
 // been stored so that only the new object has to move at once, and not all that it links to.
-inline fn CopyingHeap.publish(edit self, object: u32) -> Ref {
-  var address = object
+inline fn CopyingHeap.publish(edit self, object: u32, steps: Int) -> Ref {
+  var address = object, copied = 0
   if not @halves.is_collecting() and @halves.room() < @pace.low_room {
-    @halves.flip()
-    address = @halves.move(object).0
+    @start_cycle()
+    (address, copied) = @halves.move(object)
   }
 
-  @generation += 1
+  @end_allocation(steps + copied)
   Ref { address, generation: @generation }
+}
+
+fn CopyingHeap.end_allocation(edit self, steps: Int) {
+  @generation += 1
+  @record(:allocate, steps)
+}
+
+fn CopyingHeap.start_cycle(edit self) {
+  @most_copied_earlier = @most_copied()
+  @cycles_started += 1
+  @halves.flip()
 }
 
 fn CopyingHeap.collect_for(edit self, size: ObjectSize) -> Int {

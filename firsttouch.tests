@@ -65,6 +65,38 @@ test "an object that's too large is refused, and nothing changes" {
   expect "{Refusal.too_large}".contains("largest_object")
 }
 
+test "the report names the first of the longest calls" {
+  var heap = CopyingHeap(small)
+  _ = heap.root(0)
+  expect heap.report()
+    == Report { longest_call: none, step_bound: 54, cycles_started: 0, most_copied: 0 }
+
+  heap.set_root(0, heap.allocate_blank(0, 5))
+  heap.run_until_flip()
+  expect heap.report().longest_call == Call { kind: :allocate, steps: 6 }
+
+  // Reading the root now copies all six words.
+  _ = heap.root(0)
+  expect heap.report() == Report {
+    longest_call: Call { kind: :root, steps: 7 },
+    step_bound: 54,
+    cycles_started: 1,
+    most_copied: 7,
+  }
+
+  // The scan visits three roots and two headers, and then the new object takes two words.
+  _ = heap.allocate([], [1])
+  expect heap.report().longest_call == Call { kind: :root, steps: 7 }
+}
+
+test "reading a link can be the longest call" {
+  var heap = CopyingHeap(small)
+  heap.set_root(0, heap.allocate([heap.allocate_blank(0, 5)], []))
+  heap.run_until_flip()
+  _ = heap.link(try heap.root(0), 0)
+  expect heap.report().longest_call == Call { kind: :link, steps: 7 }
+}
+
 type Mistake =
   | read_expired
   | write_expired
