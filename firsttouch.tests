@@ -1,5 +1,7 @@
+import random
 import sim
 import tasks
+import ./plain { Id, Object, PlainHeap }
 
 const small = Limits { half_size: 120, live_limit: 60, largest_object: 6, root_count: 3 }
 
@@ -134,4 +136,164 @@ test "an expired Ref or a bad index panics" {
   sim.allow_panics(1)
   mistake = each(Mistake.all)
   expect tasks.isolated(() => make_mistake(mistake)) fails tasks.StopReport { .. }
+}
+
+// Makes each call on both the real heap and the plain one, and compares them.
+type Twins {
+  heap: CopyingHeap,
+  plain: PlainHeap,
+
+  // Every Ref that the program has been given since its last allocation.
+  held: List<Held> = [],
+}
+
+data Held { ref: Ref, id: Id }
+
+fn Twins.new(limits: Limits) -> Twins {
+  Twins {
+    heap: CopyingHeap(limits),
+    plain: PlainHeap { roots: List<Id?>.filled(limits.root_count, none) },
+  }
+}
+
+fn Twins.receive(edit self, ref: Ref?, id: Id?) -> Held? {
+  expect (ref is none) == (id is none)
+  received = Held { ref: try ref, id: try id }
+  expect 0 <= Int(received.ref.address) - @heap.halves.to_start < @heap.halves.half_size
+  for other in @held {
+    expect (other.ref == received.ref) == (other.id == received.id)
+  }
+
+  object = @plain.objects[received.id]
+  expect @heap.link_count(received.ref) == object.links.size
+  expect @heap.word_count(received.ref) == object.words.size
+  for index, word in object.words { expect @heap.word(received.ref, index) == word }
+  @held.push(received)
+  received
+}
+
+fn Twins.root(edit self, index: Int) -> Held? {
+  ref = @heap.root(index)
+  @receive(ref, @plain.roots[index])
+}
+
+fn Twins.link(edit self, object: Held, index: Int) -> Held? {
+  ref = @heap.link(object.ref, index)
+  @receive(ref, @plain.objects[object.id].links[index])
+}
+
+fn Twins.set_root(edit self, index: Int, target: Held?) {
+  @heap.set_root(index, target?.ref)
+  @plain.roots[index] = target?.id
+}
+
+// Returns none if the heap is full.
+fn Twins.allocate(edit self, links: [Held?], words: [u32]) -> Held? {
+  @held.clear()
+  ref = @heap.allocate(links.map(link => link?.ref), words) catch :full { return none }
+  id = @plain.allocate(Object { links: links.map(link => link?.id), words: copy words })
+  @receive(ref, id)
+}
+
+// Compares all that's reachable with the plain heap. It reads the memory directly, since going
+// through the barrier would finish the cycle's copying and hide what's left half done.
+fn Twins.expect_same_objects(self) {
+  space = @heap.halves
+  var addresses = Map<Id, u32>(), pending = List<(u32, Id?)>()
+  for index, id in @plain.roots { pending.push((space.memory[1 + index], id)) }
+  for each_held in @held { pending.push((each_held.ref.address, some(each_held.id))) }
+
+  while pending.pop() is some((link, target)) {
+    expect (link == null) == (target is none)
+    id = target else continue
+    first_word = space.memory[link]
+    address = if header.is_moved(first_word) { header.new_address(first_word) } else { link }
+    if not space.is_collecting() { expect 0 <= Int(link) - space.to_start < space.half_size }
+    if addresses.get(id) is some(known) {
+      expect address == known
+      continue
+    }
+
+    addresses[id] = address
+    object = @plain.objects[id]
+    body = space.memory[Int(address) + 1..Int(address) + object.size()]
+    expect space.memory[address] == header.in_place(object.size(), object.links.size)
+    expect body[object.links.size..] == object.words
+    for index, child in object.links { pending.push((body[index], child)) }
+  }
+
+  expect Set.of(addresses.values()).size == addresses.size
+}
+
+// Reads or writes something at random.
+fn Twins.touch(edit self, edit rng: random.Rng) {
+  object = rng.choice(@held)
+  target = if rng.chance(0.1) { none } else { rng.choice(@held) }
+  if object is some(picked) and rng.chance(0.8) {
+    link_count = @plain.objects[picked.id].links.size
+    word_count = @plain.objects[picked.id].words.size
+    if link_count > 0 and rng.chance(0.8) {
+      _ = @link(picked, rng.below(link_count))
+    } else if link_count > 1 {
+      // The first link is left alone, so that long chains can grow.
+      index = 1 + rng.below(link_count - 1)
+      @heap.set_link(picked.ref, index, target?.ref)
+      @plain.objects[picked.id].links[index] = target?.id
+    } else if word_count > 0 {
+      (index, value) = (rng.below(word_count), random_word(edit rng))
+      @heap.set_word(picked.ref, index, value)
+      @plain.objects[picked.id].words[index] = value
+    }
+  } else {
+    _ = @root(rng.below(@plain.roots.size))
+  }
+}
+
+// Half of the words look like addresses, which the collector has to leave alone.
+fn random_word(edit rng: random.Rng) -> u32 {
+  if rng.chance(0.5) { u32(rng.below(400)) } else { u32.wrap(rng.next()) }
+}
+
+// Allocates a random object, which is either garbage or the new head of a root's chain. If that
+// would take live data over `most_live`, it clears a root instead. Returns false if it's refused.
+fn Twins.grow(edit self, edit rng: random.Rng, most_live: Int) -> Bool {
+  largest = @heap.pace.limits.largest_object
+  size = if rng.chance(0.2) { largest } else { 1 + rng.below(largest) }
+  root = rng.below(@plain.roots.size)
+  var links = List<Held?>(), words = List<u32>()
+  for _ in 0..rng.below(size) { links.push(rng.choice(@held)) }
+  while 1 + links.size + words.size < size { words.push(random_word(edit rng)) }
+
+  is_kept = not links.is_empty() and rng.chance(0.6)
+  if is_kept { links[0] = @root(root) }
+  if size + @plain.live_size(links.map(link => link?.id)) > most_live {
+    if rng.chance(0.2) { @set_root(root, none) }
+    return true
+  }
+
+  object = @allocate(links, words) else return false
+  if is_kept { @set_root(root, object) }
+  true
+}
+
+// A third of these have the smallest halves that are allowed.
+fn random_limits(edit rng: random.Rng) -> Limits {
+  largest_object = 1 + rng.below(8)
+  live_limit = largest_object + rng.below(100)
+  spare = 2 * largest_object + 2 + max(0, rng.below(90) - 30)
+  Limits { half_size: live_limit + spare, live_limit, largest_object, root_count: 1 + rng.below(5) }
+}
+
+test "within the limit, the heap acts like the plain one and refuses nothing" (seed: u64) {
+  var rng = random.new(seed)
+  limits = random_limits(edit rng)
+  var twins = Twins(limits)
+  touches = 1 + rng.below(8)
+  for _ in 0..400 {
+    expect twins.grow(edit rng, limits.live_limit)
+    for _ in 0..rng.below(touches) { twins.touch(edit rng) }
+    twins.expect_same_objects()
+  }
+
+  expect twins.heap.report().most_copied <= limits.live_limit
 }
