@@ -297,3 +297,74 @@ test "within the limit, the heap acts like the plain one and refuses nothing" (s
 
   expect twins.heap.report().most_copied <= limits.live_limit
 }
+
+test "over the limit, nothing is lost, and the heap recovers when data is dropped" (seed: u64) {
+  var rng = random.new(seed)
+  limits = random_limits(edit rng)
+  var twins = Twins(limits)
+  for _ in 0..300 {
+    if not twins.grow(edit rng, most_live: Int.max_value()) {
+      expect twins.heap.report().most_copied > limits.live_limit
+    }
+
+    for _ in 0..rng.below(4) { twins.touch(edit rng) }
+    twins.expect_same_objects()
+  }
+
+  for root in 0..limits.root_count { twins.set_root(root, none) }
+  twins.heap.run_whole_cycle()
+  twins.held.clear()
+  for _ in 0..100 { expect twins.grow(edit rng, limits.live_limit) }
+  twins.expect_same_objects()
+}
+
+// Allocates, or tries to, until a new cycle has started and ended.
+fn CopyingHeap.run_whole_cycle(edit self) {
+  before = @cycles_started
+  while @cycles_started == before or @halves.is_collecting() {
+    _ = @allocate([], []) catch :full { continue }
+  }
+}
+
+// Adds an object to the front of the list in root 0. All of its links lead to the rest of the list.
+fn CopyingHeap.push_links(edit self, size: Int) {
+  links = List<Ref?>.filled(size - 1, @root(0))
+  @set_root(0, @allocate(links, []))
+}
+
+test "a heap that's filled to the last word can still be read and emptied" {
+  var heap = CopyingHeap(small), length = 0
+  for _ in 0..200 {
+    heap.push_links(2) catch :full { continue }
+    length += 1
+  }
+
+  expect length == 60 and heap.report().most_copied == 120
+  expect "{Refusal.full}".contains("live_limit")
+  var node = heap.root(0)
+  for _ in 0..length { node = heap.link(try node, 0) }
+  expect node is none
+
+  heap.set_root(0, none)
+  heap.run_whole_cycle()
+  for _ in 0..30 { expect heap.push_links(2) succeeds }
+}
+
+// Objects that are all links take the most steps to scan, and no read helps with the copying.
+test "a cycle ends in time with live data exactly at the limit" {
+  spare = each(14..40)
+  garbage_size = each(1..=6)
+  limits = Limits { ..small, half_size: 60 + spare, live_limit: 60, root_count: each(1, 50) }
+  var heap = CopyingHeap(limits), live = garbage_size
+  for _ in 0..(60 - garbage_size) / 2 - 1 {
+    heap.push_links(2)
+    live += 2
+  }
+
+  heap.push_links(60 - live)
+  for _ in 0..200 { expect heap.allocate_blank(garbage_size - 1, 0) succeeds }
+
+  report = heap.report()
+  expect report.most_copied == 60 and report.cycles_started >= 4
+  expect (try report.longest_call).steps <= report.step_bound
+}
