@@ -145,6 +145,9 @@ type Twins {
 
   // Every Ref that the program has been given since its last allocation.
   held: List<Held> = [],
+
+  // This is worked out from what each call did to the memory, and not from the heap's own count.
+  longest_call: Call? = none,
 }
 
 data Held { ref: Ref, id: Id }
@@ -173,12 +176,22 @@ fn Twins.receive(edit self, ref: Ref?, id: Id?) -> Held? {
 }
 
 fn Twins.root(edit self, index: Int) -> Held? {
+  before = @heap.halves.gap_start
   ref = @heap.root(index)
+  if @heap.halves.gap_start > before {
+    @expect_reported(:root, 1 + @heap.halves.gap_start - before)
+  }
+
   @receive(ref, @plain.roots[index])
 }
 
 fn Twins.link(edit self, object: Held, index: Int) -> Held? {
+  before = @heap.halves.gap_start
   ref = @heap.link(object.ref, index)
+  if @heap.halves.gap_start > before {
+    @expect_reported(:link, 1 + @heap.halves.gap_start - before)
+  }
+
   @receive(ref, @plain.objects[object.id].links[index])
 }
 
@@ -190,9 +203,48 @@ fn Twins.set_root(edit self, index: Int, target: Held?) {
 // Returns none if the heap is full.
 fn Twins.allocate(edit self, links: [Held?], words: [u32]) -> Held? {
   @held.clear()
-  ref = @heap.allocate(links.map(link => link?.ref), words) catch :full { return none }
+  before = copy @heap.halves
+  ref: Ref? = @heap.allocate(links.map(link => link?.ref), words) catch :full { none }
+  size = if ref is none { 0 } else { 1 + links.size + words.size }
+  @expect_reported(:allocate, size + collection_steps(before, @heap.halves, size))
+  if ref is none { return none }
+
   id = @plain.allocate(Object { links: links.map(link => link?.id), words: copy words })
   @receive(ref, id)
+}
+
+fn Twins.expect_reported(edit self, kind: CallKind, steps: Int) {
+  if steps > (@longest_call?.steps else 0) { @longest_call = Call { kind, steps } }
+  expect @heap.report().longest_call == @longest_call
+  expect steps <= @heap.report().step_bound
+}
+
+// The steps that the collector took in an allocation which added `size` words.
+fn collection_steps(before: Halves, after: Halves, size: Int) -> Int {
+  if after.to_start == before.to_start { return steps_in_cycle(after) - steps_in_cycle(before) }
+
+  // The old cycle ended, and a new one began.
+  new_words = before.to_start + before.half_size - before.gap_end + size
+  copied = after.from_used - new_words
+  whole_cycle =
+    after.root_count + copied + visits(after, after.from_start, after.from_start + copied)
+  whole_cycle - steps_in_cycle(before) + after.copied()
+}
+
+fn steps_in_cycle(space: Halves) -> Int {
+  reached = space.root_count + visits(space, space.to_start, space.next_object)
+  reached - (space.links_end - space.next_link) + space.copied()
+}
+
+// Counts the headers and links of the objects in start..end.
+fn visits(space: Halves, start: Int, end: Int) -> Int {
+  var at = start, count = 0
+  while at < end {
+    count += 1 + header.link_count(space.memory[at])
+    at += header.size_of(space.memory[at])
+  }
+
+  count
 }
 
 // Compares all that's reachable with the plain heap. It reads the memory directly, since going
