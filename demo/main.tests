@@ -1,0 +1,17 @@
+import system { FakeLog, FakeStdout }
+
+test "the guide plays the right tracks on its last visit, 199 cycles later" {
+  var stdout = FakeStdout.new()
+  code = with Console = edit stdout, Log = FakeLog.new() { main() }
+  expect code == 0
+  expect stdout.out.utf8_lossy().lines() == [
+    "Visit 0: stop 100, menu row 0, 45 s",
+    "Visit 0: stop 105, menu row 5, 95 s",
+    "Visit 0: stop 110, menu row 10, 145 s",
+    "Visit 999: stop 103, menu row 3, 75 s",
+    "Visit 999: stop 108, menu row 8, 125 s",
+    "Visit 999: stop 101, menu row 1, 55 s",
+    "199 cycles, which copied at most 31 words",
+    "Longest call: root, 14 steps of 80 allowed",
+  ]
+}
