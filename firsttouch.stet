@@ -80,10 +80,15 @@ pub unique type CopyingHeap {
   // This leaves out the latest cycle, whose count is still in `halves`.
   most_copied_earlier: Int = 0,
 }
+  claim every pub method {
+    if (old self).is_sound() { @is_sound() }
+  }
 
 // Takes all the memory that the heap will ever use. This is the one call that isn't short, so make
 // it before the sound starts. Every root starts as none.
 pub fn CopyingHeap.new(limits: Limits) -> CopyingHeap fails BadLimits {
+  claim if succeeds { result.is_sound() and result.pace.limits == limits }
+
   CopyingHeap {
     pace: Pace(limits),
     halves: Halves(limits.root_count, limits.half_size, limits.largest_object),
@@ -96,6 +101,10 @@ pub fn CopyingHeap.new(limits: Limits) -> CopyingHeap fails BadLimits {
 // It only fails with :full if live data has gone over the limit. Nothing is lost then, and a
 // refused call still does its share of collecting, so drop some data and call again until it works.
 pub fn CopyingHeap.allocate(edit self, links: [Ref?], words: [u32]) -> Ref fails Refusal {
+  claim if (old self).is_sound() and @is_within_limit() {
+    succeeds == (1 + links.size + words.size <= @pace.limits.largest_object)
+  }
+
   (object, steps) = @reserve(links.size, words.size)
   for index, link in links { @halves.store(Int(object) + 1 + index, @link_to(link)) }
   for index, word in words { @halves.store(Int(object) + 1 + links.size + index, word) }
@@ -105,6 +114,10 @@ pub fn CopyingHeap.allocate(edit self, links: [Ref?], words: [u32]) -> Ref fails
 // Like allocate, for an object whose links are all none and whose words are all 0.
 pub fn CopyingHeap.allocate_blank(edit self, link_count: Size, word_count: Size) -> Ref
     fails Refusal {
+  claim if (old self).is_sound() and @is_within_limit() {
+    succeeds == (1 + link_count + word_count <= @pace.limits.largest_object)
+  }
+
   (object, steps) = @reserve(link_count, word_count)
   for index in 0..link_count + word_count { @halves.store(Int(object) + 1 + index, 0) }
   @publish(object, steps)
@@ -217,4 +230,28 @@ fn CopyingHeap.start_cycle(edit self) {
 fn CopyingHeap.collect_for(edit self, size: ObjectSize) -> Int {
   work_left = @pace.work_left(@halves.unscanned(), @halves.copied(), @halves.from_used)
   @halves.scan(@pace.effort(size, work_left, @halves.room()))
+}
+
+// The claims above are written in terms of these definitions.
+
+// This holds of a new heap, and after every call.
+spec fn CopyingHeap.is_sound(self) -> Bool {
+  @halves.half_size == @pace.limits.half_size
+    and @halves.root_count == @pace.limits.root_count
+    and @halves.largest_object == @pace.limits.largest_object
+    and @longest_call.steps <= @step_bound()
+    and if @is_within_limit() { @is_on_schedule() }
+}
+
+// No cycle has found more live data than was declared.
+spec fn CopyingHeap.is_within_limit(self) -> Bool { @most_copied() <= @pace.limits.live_limit }
+
+// A cycle began with less than `low_room` free and can end in the room that it has left. Between
+// cycles, at least that much is free.
+spec fn CopyingHeap.is_on_schedule(self) -> Bool {
+  if not @halves.is_collecting() { return @halves.room() >= @pace.low_room }
+
+  work_left = @halves.unscanned() + 2 * (@pace.limits.live_limit - @halves.copied())
+  @halves.half_size - @halves.from_used < @pace.low_room
+    and @pace.is_on_time(work_left, @halves.room())
 }

@@ -42,6 +42,8 @@ pub type Halves {
   pub readonly links_end: Position = 0,
   pub readonly next_object: Position,
 }
+  claim @to_start <= @next_object <= @gap_start <= @gap_end <= @to_start + @half_size
+  claim @next_link <= @links_end
 
 // The number of words of memory that a heap takes.
 pub fn total_size(root_count: Position, half_size: Position) -> Int {
@@ -85,7 +87,7 @@ pub fn Halves.room(self) -> Int {
 
 // Makes an object, and returns its address. The caller has to store its links and data.
 pub fn Halves.place(edit self, size: ObjectSize, link_count: Size) -> u32 {
-  require size <= @room(), link_count < size
+  require size <= @room() <= @gap(), link_count < size
 
   @gap_end -= size
   @memory[@gap_end] = header.in_place(size, link_count)
@@ -132,6 +134,7 @@ pub inline fn Halves.follow(edit self, slot: Int) -> (u32, Size) {
 
   link = @memory[slot]
   if not @is_in_from_space(link) { return (link, 0) }
+  if not @is_collecting() { corrupt() }
   (address, copied) = @move(link)
   @memory[slot] = address
   (address, copied)
@@ -146,7 +149,7 @@ pub inline fn Halves.move(edit self, object: u32) -> (u32, Size) {
   if header.is_moved(first_word) { return (header.new_address(first_word), 0) }
 
   size = header.size_of(first_word)
-  if size > @largest_object or size > @gap() { panic("the heap is corrupt") }
+  if size > @largest_object or size > @gap() { corrupt() }
   address = u32(@gap_start)
   @memory.copy_items(object, address, size)
   @memory[object] = header.moved_to(address)
@@ -175,17 +178,25 @@ pub fn Halves.scan(edit self, effort: Size) -> Int {
   claim 0 <= result <= effort + @largest_object
   claim result >= effort or not @is_collecting()
 
+  // No step is wasted, and nothing changes but the cycle's own progress.
+  claim @progress() >= (old self).progress() + result
+  claim @is_later_in_cycle_than(old self)
+
   var steps = 0
   while steps < effort {
+    invariant @progress() >= (old self).progress() + steps and @is_later_in_cycle_than(old self)
+
     if @next_link < @links_end {
       (_, copied) = @follow(@next_link)
       @next_link += 1
       steps += 1 + copied
     } else if @next_object < @gap_start {
       first_word = @memory[@next_object]
+      (size, link_count) = (header.size_of(first_word), header.link_count(first_word))
+      if not link_count < size <= @gap_start - @next_object { corrupt() }
       @next_link = @next_object + 1
-      @links_end = @next_link + header.link_count(first_word)
-      @next_object += header.size_of(first_word)
+      @links_end = @next_link + link_count
+      @next_object += size
       steps += 1
     } else {
       break
@@ -193,4 +204,17 @@ pub fn Halves.scan(edit self, effort: Size) -> Int {
   }
 
   steps
+}
+
+// Only a bug here, or a Ref from another heap, can lead to this.
+fn corrupt() -> never { panic("the heap is corrupt") }
+
+// Rises by one for each word that's copied, and by one for each word or root that the scan passes.
+spec fn Halves.progress(self) -> Int { 2 * @copied() - @unscanned() }
+
+spec fn Halves.is_later_in_cycle_than(self, earlier: Halves) -> Bool {
+  @gap_start >= earlier.gap_start
+    and @gap_end == earlier.gap_end
+    and @to_start == earlier.to_start
+    and @from_used == earlier.from_used
 }
