@@ -105,6 +105,8 @@ pub fn CopyingHeap.allocate(edit self, links: [Ref?], words: [u32]) -> Ref fails
     succeeds == (1 + links.size + words.size <= @pace.limits.largest_object)
   }
 
+  claim if succeeds { @is_current(result) }
+
   (object, steps) = @reserve(links.size, words.size)
   for index, link in links { @halves.store(Int(object) + 1 + index, @link_to(link)) }
   for index, word in words { @halves.store(Int(object) + 1 + links.size + index, word) }
@@ -118,6 +120,8 @@ pub fn CopyingHeap.allocate_blank(edit self, link_count: Size, word_count: Size)
     succeeds == (1 + link_count + word_count <= @pace.limits.largest_object)
   }
 
+  claim if succeeds { @is_current(result) }
+
   (object, steps) = @reserve(link_count, word_count)
   for index in 0..link_count + word_count { @halves.store(Int(object) + 1 + index, 0) }
   @publish(object, steps)
@@ -129,6 +133,8 @@ pub fn CopyingHeap.allocate_blank(edit self, link_count: Size, word_count: Size)
 pub fn CopyingHeap.root(edit self, index: Int) -> Ref? { @follow(@halves.root_slot(index), :root) }
 
 pub fn CopyingHeap.link(edit self, object: Ref, index: Int) -> Ref? {
+  claim if result is some(target) { @is_current(target) }
+
   @follow(@halves.link_slot(@address_of(object), index), :link)
 }
 
@@ -241,6 +247,12 @@ spec fn CopyingHeap.is_sound(self) -> Bool {
     and @halves.largest_object == @pace.limits.largest_object
     and @longest_call.steps <= @step_bound()
     and if @is_within_limit() { @is_on_schedule() }
+}
+
+// The Ref hasn't expired, and its address isn't in the half that's being emptied.
+spec fn CopyingHeap.is_current(self, object: Ref) -> Bool {
+  object.generation == @generation
+    and not @halves.from_start <= object.address < @halves.from_start + @halves.half_size
 }
 
 // No cycle has found more live data than was declared.

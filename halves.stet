@@ -44,6 +44,8 @@ pub type Halves {
 }
   claim @to_start <= @next_object <= @gap_start <= @gap_end <= @to_start + @half_size
   claim @next_link <= @links_end
+  claim (@to_start - @from_start).abs() == @half_size
+  claim max(@to_start, @from_start) + @half_size <= max_address
 
 // The number of words of memory that a heap takes.
 pub fn total_size(root_count: Position, half_size: Position) -> Int {
@@ -130,7 +132,7 @@ pub fn Halves.is_in_from_space(self, address: u32) -> Bool {
 // Baker's read barrier. Returns the link in a slot, after moving its object out of the from-space
 // if it's still there, and the number of words that were copied for that.
 pub inline fn Halves.follow(edit self, slot: Int) -> (u32, Size) {
-  claim result.1 <= @largest_object
+  claim not @is_in_from_space(result.0) and result.1 <= @largest_object
 
   link = @memory[slot]
   if not @is_in_from_space(link) { return (link, 0) }
@@ -143,13 +145,17 @@ pub inline fn Halves.follow(edit self, slot: Int) -> (u32, Size) {
 // Returns the address of a from-space object's one copy, and the number of words that were copied,
 // which is 0 if the copy had been made already.
 pub inline fn Halves.move(edit self, object: u32) -> (u32, Size) {
-  claim result.1 <= @largest_object
+  claim not @is_in_from_space(result.0) and result.1 <= @largest_object
 
   first_word = @memory[object]
-  if header.is_moved(first_word) { return (header.new_address(first_word), 0) }
+  if header.is_moved(first_word) {
+    copy_address = header.new_address(first_word)
+    if not @to_start <= copy_address < @gap_start { corrupt() }
+    return (copy_address, 0)
+  }
 
   size = header.size_of(first_word)
-  if size > @largest_object or size > @gap() { corrupt() }
+  if not 1 <= size <= min(@largest_object, @gap()) { corrupt() }
   address = u32(@gap_start)
   @memory.copy_items(object, address, size)
   @memory[object] = header.moved_to(address)
