@@ -81,7 +81,7 @@ pub unique type CopyingHeap {
   most_copied_earlier: Int = 0,
 }
   claim every pub method {
-    if (old self).is_sound() { @is_sound() }
+    @pace.limits == old @pace.limits and if (old self).is_sound() { @is_sound() }
   }
 
 // Takes all the memory that the heap will ever use. This is the one call that isn't short, so make
@@ -106,6 +106,8 @@ pub fn CopyingHeap.allocate(edit self, links: [Ref?], words: [u32]) -> Ref fails
   }
 
   claim if succeeds { @is_current(result) }
+  claim never allocates
+  claim never frees
 
   (object, steps) = @reserve(links.size, words.size)
   for index, link in links { @halves.store(Int(object) + 1 + index, @link_to(link)) }
@@ -121,6 +123,8 @@ pub fn CopyingHeap.allocate_blank(edit self, link_count: Size, word_count: Size)
   }
 
   claim if succeeds { @is_current(result) }
+  claim never allocates
+  claim never frees
 
   (object, steps) = @reserve(link_count, word_count)
   for index in 0..link_count + word_count { @halves.store(Int(object) + 1 + index, 0) }
@@ -134,6 +138,8 @@ pub fn CopyingHeap.root(edit self, index: Int) -> Ref? { @follow(@halves.root_sl
 
 pub fn CopyingHeap.link(edit self, object: Ref, index: Int) -> Ref? {
   claim if result is some(target) { @is_current(target) }
+  claim never allocates
+  claim never frees
 
   @follow(@halves.link_slot(@address_of(object), index), :link)
 }
@@ -159,6 +165,8 @@ pub fn CopyingHeap.link_count(self, object: Ref) -> Int { @halves.link_count(@ad
 pub fn CopyingHeap.word_count(self, object: Ref) -> Int { @halves.word_count(@address_of(object)) }
 
 pub fn CopyingHeap.report(self) -> Report {
+  claim if @is_sound() and result.longest_call is some(call) { call.steps <= result.step_bound }
+
   Report {
     longest_call: if @longest_call.steps > 0 { @longest_call } else { none },
     step_bound: @step_bound(),

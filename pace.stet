@@ -56,6 +56,12 @@ pub fn Pace.new(limits: Limits) -> Pace fails BadLimits {
       and limits.root_count + 2 * limits.half_size < max_address)
   claim if succeeds { result.limits == limits }
 
+  // The top rate is no higher than it has to be.
+  claim if succeeds {
+    (result.top_rate - 1) * ((limits.half_size - limits.live_limit) / 2 - limits.largest_object)
+      < limits.root_count + 2 * limits.live_limit
+  }
+
   // The allocation that starts a cycle can be of the largest size, and has to leave a word of room.
   needed = limits.live_limit + 2 * (limits.largest_object + 1)
   if limits.half_size < needed { fail :half_too_small(needed) }
