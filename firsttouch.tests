@@ -420,3 +420,37 @@ test "a cycle ends in time with live data exactly at the limit" {
   expect report.most_copied == 60 and report.cycles_started >= 4
   expect (try report.longest_call).steps <= report.step_bound
 }
+
+test "a Ref expires even in an allocation that's refused as full" {
+  sim.allow_panics(1)
+  expect tasks.isolated(() => {
+    var heap = CopyingHeap(small)
+    loop {
+      list = heap.root(0)
+      heap.push_links(2) catch :full { return heap.link_count(list else return 0) }
+    }
+  }) fails tasks.StopReport { .. }
+}
+
+test "objects of the largest size that a header allows are moved whole" {
+  limits = Limits { half_size: 180_000, live_limit: 98_301, largest_object: 32_767, root_count: 1 }
+  var heap = CopyingHeap(limits)
+  sound = heap.allocate_blank(0, 32_766)
+  heap.set_word(sound, 32_765, 7)
+  heap.set_root(0, sound)
+  menu = heap.allocate_blank(32_766, 0)
+  heap.set_link(menu, 32_765, heap.root(0))
+  heap.set_root(0, menu)
+  for _ in 0..10 { _ = heap.allocate_blank(0, 32_766) }
+
+  expect heap.report().cycles_started >= 4
+  expect heap.word(try heap.link(try heap.root(0), 32_765), 32_765) == 7
+}
+
+test "a heap with no roots keeps just its newest object" {
+  var heap = CopyingHeap(Limits { half_size: 8, live_limit: 2, largest_object: 2, root_count: 0 })
+  for n in 0..20 {
+    object = heap.allocate([], [u32(n)])
+    expect heap.word(object, 0) == n
+  }
+}
