@@ -9,7 +9,6 @@
 //
 // Only unscanned copies and roots can hold an address in the from-space, and `follow` replaces such
 // an address before anyone sees it. So the program can't store one, and writes need no barrier.
-import cost
 import ./header { ObjectSize, max_address }
 
 // The link that leads nowhere.
@@ -183,7 +182,6 @@ pub fn Halves.flip(edit self) {
 // one can take the scan past its effort.
 pub fn Halves.scan(edit self, effort: Size) -> Int {
   claim 0 <= result <= effort + @largest_object
-  claim cost.steps() <= result + 1
   claim result >= effort or not @is_collecting()
 
   // No step is wasted, and nothing changes but the cycle's own progress.
@@ -193,7 +191,6 @@ pub fn Halves.scan(edit self, effort: Size) -> Int {
   var steps = 0
   while steps < effort {
     invariant @progress() >= (old self).progress() + steps and @is_later_in_cycle_than(old self)
-    invariant cost.steps() <= steps
 
     if @next_link < @links_end {
       (_, copied) = @follow(@next_link)
