@@ -6,6 +6,7 @@
 
 pub module
 
+import hint
 import ./halves { Halves, null }
 import ./header
 import ./pace { Pace }
@@ -87,7 +88,7 @@ pub unique type CopyingHeap {
 // Takes all the memory that the heap will ever use. This is the one call that isn't short, so make
 // it before the sound starts. Every root starts as none.
 pub fn CopyingHeap.new(limits: Limits) -> CopyingHeap fails BadLimits {
-  claim if succeeds { result.is_sound() and result.pace.limits == limits }
+  tested claim if succeeds { result.is_sound() and result.pace.limits == limits }
 
   CopyingHeap {
     pace: Pace(limits),
@@ -101,11 +102,11 @@ pub fn CopyingHeap.new(limits: Limits) -> CopyingHeap fails BadLimits {
 // It only fails with :full if live data has gone over the limit. Nothing is lost then, and a
 // refused call still does its share of collecting, so drop some data and call again until it works.
 pub fn CopyingHeap.allocate(edit self, links: [Ref?], words: [u32]) -> Ref fails Refusal {
-  claim if (old self).is_sound() and @is_within_limit() {
+  tested claim if (old self).is_sound() and @is_within_limit() {
     succeeds == (1 + links.size + words.size <= @pace.limits.largest_object)
   }
 
-  claim if succeeds { @is_current(result) }
+  tested claim if succeeds { @is_current(result) }
   claim never allocates
   claim never frees
 
@@ -118,38 +119,58 @@ pub fn CopyingHeap.allocate(edit self, links: [Ref?], words: [u32]) -> Ref fails
 // Like allocate, for an object whose links are all none and whose words are all 0.
 pub fn CopyingHeap.allocate_blank(edit self, link_count: Size, word_count: Size) -> Ref
     fails Refusal {
-  claim if (old self).is_sound() and @is_within_limit() {
+  tested claim if (old self).is_sound() and @is_within_limit() {
     succeeds == (1 + link_count + word_count <= @pace.limits.largest_object)
   }
 
-  claim if succeeds { @is_current(result) }
+  tested claim if succeeds { @is_current(result) }
   claim never allocates
   claim never frees
 
   (object, steps) = @reserve(link_count, word_count)
-  for index in 0..link_count + word_count { @halves.store(Int(object) + 1 + index, 0) }
+  @halves.fill(Int(object) + 1, link_count, null)
+  @halves.fill(Int(object) + 1 + link_count, word_count, 0)
   @publish(object, steps)
 }
 
-// Reading a root or a link may move the object that it leads to, which is why these edit the heap.
+// Reading a root or a link goes through Baker's barrier, which may move the object that it leads
+// to. That's why these edit the heap.
+//
 // In all of the calls below, an index that's out of range or a Ref that has expired is a panic.
 
-pub fn CopyingHeap.root(edit self, index: Int) -> Ref? { @follow(@halves.root_slot(index), :root) }
+pub fn CopyingHeap.root(edit self, index: Int) -> Ref? {
+  link = @halves.root(index)
+  if @halves.is_in_to_space(link) { return @ref_to(link) }
+
+  hint.cold_path()
+  if halves.is_null(link) { return none }
+  address = @bring_over(link, :root)
+  @halves.set_root(index, address)
+  @ref_to(address)
+}
 
 pub fn CopyingHeap.link(edit self, object: Ref, index: Int) -> Ref? {
-  claim if result is some(target) { @is_current(target) }
+  tested claim if result is some(target) { @is_current(target) }
   claim never allocates
   claim never frees
 
-  @follow(@halves.link_slot(@address_of(object), index), :link)
+  slot = @halves.link_slot(@address_of(object), index)
+  link = @halves.to[slot]
+  if @halves.is_in_to_space(link) { return @ref_to(link) }
+
+  hint.cold_path()
+  if halves.is_null(link) { return none }
+  address = @bring_over(link, :link)
+  @halves.store(slot, address)
+  @ref_to(address)
 }
 
 pub fn CopyingHeap.word(self, object: Ref, index: Int) -> u32 {
-  @halves.memory[@halves.word_slot(@address_of(object), index)]
+  @halves.to[@halves.word_slot(@address_of(object), index)]
 }
 
 pub fn CopyingHeap.set_root(edit self, index: Int, target: Ref?) {
-  @halves.store(@halves.root_slot(index), @link_to(target))
+  @halves.set_root(index, @link_to(target))
 }
 
 pub fn CopyingHeap.set_link(edit self, object: Ref, index: Int, target: Ref?) {
@@ -165,7 +186,9 @@ pub fn CopyingHeap.link_count(self, object: Ref) -> Int { @halves.link_count(@ad
 pub fn CopyingHeap.word_count(self, object: Ref) -> Int { @halves.word_count(@address_of(object)) }
 
 pub fn CopyingHeap.report(self) -> Report {
-  claim if @is_sound() and result.longest_call is some(call) { call.steps <= result.step_bound }
+  tested claim if @is_sound() and result.longest_call is some(call) {
+    call.steps <= result.step_bound
+  }
 
   Report {
     longest_call: if @longest_call.steps > 0 { @longest_call } else { none },
@@ -194,10 +217,16 @@ fn CopyingHeap.link_to(self, target: Ref?) -> u32 {
   if target is some(object) { @address_of(object) } else { null }
 }
 
-inline fn CopyingHeap.follow(edit self, slot: Int, kind: CallKind) -> Ref? {
-  (address, copied) = @halves.follow(slot)
+fn CopyingHeap.ref_to(self, address: u32) -> Ref { Ref { address, generation: @generation } }
+
+// Returns the new address of the object that a stale link leads to, and moves it if need be. This
+// is kept out of line so that the barrier is small enough to go in every caller's loop.
+fn CopyingHeap.bring_over(edit self, link: u32, kind: CallKind) -> u32 {
+  hint.no_inline()
+  if not @halves.is_collecting() { halves.corrupt() }
+  (address, copied) = @halves.move(link)
   if copied > 0 { @record(kind, 1 + copied) }
-  if address == null { none } else { Ref { address, generation: @generation } }
+  address
 }
 
 // The first part of an allocation does its share of the cycle, and then places the object. Returns
@@ -223,11 +252,11 @@ inline fn CopyingHeap.publish(edit self, object: u32, steps: Int) -> Ref {
   var address = object, copied = 0
   if not @halves.is_collecting() and @halves.room() < @pace.low_room {
     @start_cycle()
-    (address, copied) = @halves.move(object)
+    (address, copied) = @halves.move(object | halves.stale)
   }
 
   @end_allocation(steps + copied)
-  Ref { address, generation: @generation }
+  @ref_to(address)
 }
 
 fn CopyingHeap.end_allocation(edit self, steps: Int) {
@@ -250,8 +279,8 @@ fn CopyingHeap.collect_for(edit self, size: ObjectSize) -> Int {
 
 // This holds of a new heap, and after every call.
 spec fn CopyingHeap.is_sound(self) -> Bool {
-  @halves.half_size == @pace.limits.half_size
-    and @halves.root_count == @pace.limits.root_count
+  @halves.to.size == @pace.limits.half_size
+    and @halves.roots.size == @pace.limits.root_count
     and @halves.largest_object == @pace.limits.largest_object
     and @longest_call.steps <= @step_bound()
     and if @is_within_limit() { @is_on_schedule() }
@@ -259,8 +288,7 @@ spec fn CopyingHeap.is_sound(self) -> Bool {
 
 // The Ref hasn't expired, and its address isn't in the half that's being emptied.
 spec fn CopyingHeap.is_current(self, object: Ref) -> Bool {
-  object.generation == @generation
-    and not @halves.from_start <= object.address < @halves.from_start + @halves.half_size
+  object.generation == @generation and @halves.is_in_to_space(object.address)
 }
 
 // No cycle has found more live data than was declared.
@@ -272,6 +300,6 @@ spec fn CopyingHeap.is_on_schedule(self) -> Bool {
   if not @halves.is_collecting() { return @halves.room() >= @pace.low_room }
 
   work_left = @halves.unscanned() + 2 * (@pace.limits.live_limit - @halves.copied())
-  @halves.half_size - @halves.from_used < @pace.low_room
+  @halves.to.size - @halves.from_used < @pace.low_room
     and @pace.is_on_time(work_left, @halves.room())
 }

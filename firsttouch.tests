@@ -7,8 +7,8 @@ const small = Limits { half_size: 120, live_limit: 60, largest_object: 6, root_c
 
 // Allocates garbage until a cycle has just begun, so that nothing reachable has been copied.
 fn CopyingHeap.run_until_flip(edit self) {
-  before = @halves.to_start
-  while @halves.to_start == before { _ = @allocate([], []) }
+  before = @cycles_started
+  while @cycles_started == before { _ = @allocate([], []) }
 }
 
 test "an object holds what it was given, and what's written to it" {
@@ -44,7 +44,7 @@ test "two links to one object are equal, though only one has been updated" {
 
   direct = heap.root(0)
   menu = try heap.root(1)
-  expect heap.halves.is_in_from_space(heap.halves.memory[menu.address + 1])
+  expect heap.halves.is_in_from_space(heap.halves.to[menu.address + 1])
   expect heap.link(menu, 0) == direct and direct != menu
 }
 
@@ -162,7 +162,7 @@ fn Twins.new(limits: Limits) -> Twins {
 fn Twins.receive(edit self, ref: Ref?, id: Id?) -> Held? {
   expect (ref is none) == (id is none)
   received = Held { ref: try ref, id: try id }
-  expect 0 <= Int(received.ref.address) - @heap.halves.to_start < @heap.halves.half_size
+  expect is_in_use(@heap.halves, received.ref.address)
   for other in @held {
     expect (other.ref == received.ref) == (other.id == received.id)
   }
@@ -173,6 +173,11 @@ fn Twins.receive(edit self, ref: Ref?, id: Id?) -> Held? {
   for index, word in object.words { expect @heap.word(received.ref, index) == word }
   @held.push(received)
   received
+}
+
+// Whether a link leads into the to-space, and not into its gap.
+fn is_in_use(space: Halves, link: u32) -> Bool {
+  link < space.gap_start or space.gap_end <= link < space.to.size
 }
 
 fn Twins.root(edit self, index: Int) -> Held? {
@@ -204,9 +209,11 @@ fn Twins.set_root(edit self, index: Int, target: Held?) {
 fn Twins.allocate(edit self, links: [Held?], words: [u32]) -> Held? {
   @held.clear()
   before = copy @heap.halves
+  cycles = @heap.cycles_started
   ref: Ref? = @heap.allocate(links.map(link => link?.ref), words) catch :full { none }
   size = if ref is none { 0 } else { 1 + links.size + words.size }
-  @expect_reported(:allocate, size + collection_steps(before, @heap.halves, size))
+  has_flipped = @heap.cycles_started > cycles
+  @expect_reported(:allocate, size + collection_steps(before, @heap.halves, size, has_flipped))
   if ref is none { return none }
 
   id = @plain.allocate(Object { links: links.map(link => link?.id), words: copy words })
@@ -220,28 +227,27 @@ fn Twins.expect_reported(edit self, kind: CallKind, steps: Int) {
 }
 
 // The steps that the collector took in an allocation which added `size` words.
-fn collection_steps(before: Halves, after: Halves, size: Int) -> Int {
-  if after.to_start == before.to_start { return steps_in_cycle(after) - steps_in_cycle(before) }
+fn collection_steps(before: Halves, after: Halves, size: Int, has_flipped: Bool) -> Int {
+  if not has_flipped { return steps_in_cycle(after) - steps_in_cycle(before) }
 
   // The old cycle ended, and a new one began.
-  new_words = before.to_start + before.half_size - before.gap_end + size
+  new_words = before.to.size - before.gap_end + size
   copied = after.from_used - new_words
-  whole_cycle =
-    after.root_count + copied + visits(after, after.from_start, after.from_start + copied)
+  whole_cycle = after.roots.size + copied + visits(after.from[..copied])
   whole_cycle - steps_in_cycle(before) + after.copied()
 }
 
 fn steps_in_cycle(space: Halves) -> Int {
-  reached = space.root_count + visits(space, space.to_start, space.next_object)
-  reached - (space.links_end - space.next_link) + space.copied()
+  reached = space.roots.size + visits(space.to[..space.next_object])
+  reached - space.roots_left - (space.links_end - space.next_link) + space.copied()
 }
 
-// Counts the headers and links of the objects in start..end.
-fn visits(space: Halves, start: Int, end: Int) -> Int {
-  var at = start, count = 0
-  while at < end {
-    count += 1 + header.link_count(space.memory[at])
-    at += header.size_of(space.memory[at])
+// Counts the headers and links of some objects.
+fn visits(objects: [u32]) -> Int {
+  var at = 0, count = 0
+  while at < objects.size {
+    count += 1 + header.link_count(objects[at])
+    at += header.size_of(objects[at])
   }
 
   count
@@ -251,27 +257,29 @@ fn visits(space: Halves, start: Int, end: Int) -> Int {
 // through the barrier would finish the cycle's copying and hide what's left half done.
 fn Twins.expect_same_objects(self) {
   space = @heap.halves
+  stale = halves.stale
   var addresses = Map<Id, u32>(), pending = List<(u32, Id?)>()
-  for index, id in @plain.roots { pending.push((space.memory[1 + index], id)) }
+  for index, id in @plain.roots { pending.push((space.root(index), id)) }
   for each_held in @held { pending.push((each_held.ref.address, some(each_held.id))) }
 
   while pending.pop() is some((link, target)) {
-    expect (link == null) == (target is none)
+    expect halves.is_null(link) == (target is none)
     id = target else continue
-    first_word = space.memory[link]
-    address = if header.is_moved(first_word) { header.new_address(first_word) } else { link }
-    if not space.is_collecting() { expect 0 <= Int(link) - space.to_start < space.half_size }
+    is_moved = link >= stale and header.is_moved(space.from[link - stale])
+    address = if is_moved { header.new_address(space.from[link - stale]) } else { link }
+    if not space.is_collecting() { expect is_in_use(space, link) }
     if addresses.get(id) is some(known) {
       expect address == known
       continue
     }
 
+    // Every link of an object that hasn't been copied leads into the from-space.
     addresses[id] = address
     object = @plain.objects[id]
-    body = space.memory[Int(address) + 1..Int(address) + object.size()]
-    expect space.memory[address] == header.in_place(object.size(), object.links.size)
-    expect body[object.links.size..] == object.words
-    for index, child in object.links { pending.push((body[index], child)) }
+    words = if address >= stale { space.from[address - stale..] } else { space.to[address..] }
+    expect words[0] == header.in_place(object.size(), object.links.size)
+    expect words[1 + object.links.size..object.size()] == object.words
+    for index, child in object.links { pending.push((words[1 + index] | (address & stale), child)) }
   }
 
   expect Set.of(addresses.values()).size == addresses.size

@@ -1,14 +1,13 @@
 test "objects are laid out from the end of the half, each with its links before its data" {
   var halves = Halves(root_count: 2, half_size: 10, largest_object: 6)
-  expect halves.memory.size == 23 and halves.memory[..3] == [null, null, null]
-  expect halves.root_slot(1) == 2
+  expect halves.to.size == 10 and halves.from.size == 10 and halves.roots == [null, null]
 
   object = halves.place(size: 6, link_count: 2)
-  expect object == 7 and halves.gap() == 4
+  expect object == 4 and halves.gap() == 4
   expect halves.link_count(object) == 2 and halves.word_count(object) == 3
-  expect halves.link_slot(object, 0) == 8 and halves.word_slot(object, 2) == 12
+  expect halves.link_slot(object, 0) == 5 and halves.word_slot(object, 2) == 9
 
-  expect halves.place(size: 4, link_count: 0) == 3 and halves.gap() == 0
+  expect halves.place(size: 4, link_count: 0) == 0 and halves.gap() == 0
 }
 
 // A cycle has just begun. Both roots lead to a ring of two objects, which hold 11 and 22, and a
@@ -23,7 +22,7 @@ fn flipped_ring() -> Halves {
     halves.store(halves.word_slot(object, 0), u32(word))
   }
 
-  for index in 0..2 { halves.store(halves.root_slot(index), first) }
+  for index in 0..2 { halves.set_root(index, first) }
   halves.flip()
   halves
 }
@@ -32,11 +31,11 @@ test "an object is copied when it's first touched, and only then" {
   var halves = flipped_ring()
   expect halves.copied() == 0
 
-  expect halves.follow(halves.root_slot(0)) == (15, 3)
-  expect halves.follow(halves.root_slot(0)) == (15, 0)
-  expect halves.follow(halves.root_slot(1)) == (15, 0)
-  expect halves.follow(halves.link_slot(15, 0)) == (18, 3)
-  expect halves.follow(halves.link_slot(18, 0)) == (15, 0)
+  expect halves.move(halves.root(0)) == (0, 3)
+  expect halves.move(halves.root(0)) == (0, 0)
+  expect halves.move(halves.root(1)) == (0, 0)
+  expect halves.move(halves.to[halves.link_slot(0, 0)]) == (3, 3)
+  expect halves.move(halves.to[halves.link_slot(3, 0)]) == (0, 0)
 }
 
 test "a scan of any pace copies what's reachable, and leaves the garbage" {
@@ -46,8 +45,8 @@ test "a scan of any pace copies what's reachable, and leaves the garbage" {
 
   // That's two roots, two headers, two links and six copied words.
   expect steps == 12 and halves.copied() == 6
-  expect halves.memory[1..3] == [15, 15]
-  expect halves.memory[16..18] == [18, 11] and halves.memory[19..21] == [15, 22]
+  expect halves.root(0) == 0 and halves.root(1) == 0
+  expect halves.to[1..3] == [3, 11] and halves.to[4..6] == [0, 22]
 }
 
 test "room is kept for the whole from-space until the cycle ends" {
@@ -59,9 +58,16 @@ test "room is kept for the whole from-space until the cycle ends" {
   expect halves.room() == 6
 }
 
-test "the from-space is exactly one half" {
+test "each space is exactly one half, and null is in neither" {
   halves = flipped_ring()
-  for address in 0..27 {
-    expect halves.is_in_from_space(u32(address)) == (3 <= address < 15)
+  for address in u32(0)..27 {
+    expect halves.is_in_to_space(address) == (address < 12)
+    expect halves.is_in_from_space(address | stale) == (address < 12)
+    expect not halves.is_in_from_space(address) and not halves.is_in_to_space(address | stale)
+    expect not is_null(address) and not is_null(address | stale)
+  }
+
+  for link in [null, null | stale] {
+    expect is_null(link) and not halves.is_in_to_space(link) and not halves.is_in_from_space(link)
   }
 }
