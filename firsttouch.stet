@@ -23,7 +23,13 @@ pub type ObjectSize = header.ObjectSize
 // Only a few allocations really move objects away from a Ref, but every one of them makes it
 // expire. That way, a program that keeps one too long panics in its first test, and not once a
 // week.
-pub type Ref { address: u32, generation: Int }
+pub type Ref {
+  address: u32,
+
+  // The object's header, so that an index can be tested without reading it again.
+  shape: u32,
+  generation: Int,
+}
 
 pub Ref is Equal {
   // Refs from either side of an allocation can have different addresses for one object, or the same
@@ -32,6 +38,20 @@ pub Ref is Equal {
     if @generation != other.generation { expired() }
     @address == other.address
   }
+}
+
+// A slot is the address of a link or a data word. These two test the program's index.
+
+inline fn Ref.link_slot(self, index: Int) -> Int {
+  require 0 <= index < header.link_count(@shape)
+
+  Int(@address) + 1 + index
+}
+
+inline fn Ref.word_slot(self, index: Int) -> Int {
+  require 0 <= index < header.word_count(@shape)
+
+  Int(@address) + 1 + header.link_count(@shape) + index
 }
 
 fn expired() -> never {
@@ -138,7 +158,7 @@ pub fn CopyingHeap.allocate_blank(edit self, link_count: Size, word_count: Size)
 //
 // In all of the calls below, an index that's out of range or a Ref that has expired is a panic.
 
-pub fn CopyingHeap.root(edit self, index: Int) -> Ref? {
+pub inline fn CopyingHeap.root(edit self, index: Int) -> Ref? {
   link = @halves.root(index)
   if @halves.is_in_to_space(link) { return @ref_to(link) }
 
@@ -149,12 +169,12 @@ pub fn CopyingHeap.root(edit self, index: Int) -> Ref? {
   @ref_to(address)
 }
 
-pub fn CopyingHeap.link(edit self, object: Ref, index: Int) -> Ref? {
+pub inline fn CopyingHeap.link(edit self, object: Ref, index: Int) -> Ref? {
   tested claim if result is some(target) { @is_current(target) }
   claim never allocates
   claim never frees
 
-  slot = @halves.link_slot(@address_of(object), index)
+  slot = @unexpired(object).link_slot(index)
   link = @halves.to[slot]
   if @halves.is_in_to_space(link) { return @ref_to(link) }
 
@@ -165,25 +185,29 @@ pub fn CopyingHeap.link(edit self, object: Ref, index: Int) -> Ref? {
   @ref_to(address)
 }
 
-pub fn CopyingHeap.word(self, object: Ref, index: Int) -> u32 {
-  @halves.to[@halves.word_slot(@address_of(object), index)]
+pub inline fn CopyingHeap.word(self, object: Ref, index: Int) -> u32 {
+  @halves.to[@unexpired(object).word_slot(index)]
 }
 
-pub fn CopyingHeap.set_root(edit self, index: Int, target: Ref?) {
+pub inline fn CopyingHeap.set_root(edit self, index: Int, target: Ref?) {
   @halves.set_root(index, @link_to(target))
 }
 
-pub fn CopyingHeap.set_link(edit self, object: Ref, index: Int, target: Ref?) {
-  @halves.store(@halves.link_slot(@address_of(object), index), @link_to(target))
+pub inline fn CopyingHeap.set_link(edit self, object: Ref, index: Int, target: Ref?) {
+  @halves.store(@unexpired(object).link_slot(index), @link_to(target))
 }
 
-pub fn CopyingHeap.set_word(edit self, object: Ref, index: Int, value: u32) {
-  @halves.store(@halves.word_slot(@address_of(object), index), value)
+pub inline fn CopyingHeap.set_word(edit self, object: Ref, index: Int, value: u32) {
+  @halves.store(@unexpired(object).word_slot(index), value)
 }
 
-pub fn CopyingHeap.link_count(self, object: Ref) -> Int { @halves.link_count(@address_of(object)) }
+pub fn CopyingHeap.link_count(self, object: Ref) -> Int {
+  header.link_count(@unexpired(object).shape)
+}
 
-pub fn CopyingHeap.word_count(self, object: Ref) -> Int { @halves.word_count(@address_of(object)) }
+pub fn CopyingHeap.word_count(self, object: Ref) -> Int {
+  header.word_count(@unexpired(object).shape)
+}
 
 pub fn CopyingHeap.report(self) -> Report {
   tested claim if @is_sound() and result.longest_call is some(call) {
@@ -208,16 +232,18 @@ fn CopyingHeap.record(edit self, kind: CallKind, steps: Int) {
   if steps > @longest_call.steps { @longest_call = Call { kind, steps } }
 }
 
-fn CopyingHeap.address_of(self, object: Ref) -> u32 {
+inline fn CopyingHeap.unexpired(self, object: Ref) -> Ref {
   if object.generation != @generation { expired() }
-  object.address
+  object
 }
 
-fn CopyingHeap.link_to(self, target: Ref?) -> u32 {
-  if target is some(object) { @address_of(object) } else { null }
+inline fn CopyingHeap.link_to(self, target: Ref?) -> u32 {
+  if target is some(object) { @unexpired(object).address } else { null }
 }
 
-fn CopyingHeap.ref_to(self, address: u32) -> Ref { Ref { address, generation: @generation } }
+inline fn CopyingHeap.ref_to(self, address: u32) -> Ref {
+  Ref { address, shape: @halves.to[address], generation: @generation }
+}
 
 // Returns the new address of the object that a stale link leads to, and moves it if need be. This
 // is kept out of line so that the barrier is small enough to go in every caller's loop.
@@ -243,7 +269,7 @@ inline fn CopyingHeap.reserve(edit self, link_count: Size, word_count: Size) -> 
     fail Refusal.full
   }
 
-  (@halves.place(size, link_count), steps + size)
+  (@halves.place(link_count, word_count), steps + size)
 }
 
 // The last part of an allocation starts a cycle if one is due. The flip comes after the links have

@@ -26,6 +26,11 @@ test "an object holds what it was given, and what's written to it" {
   expect heap.link(pair, 0) == pair and heap.link(pair, 1) is none
 }
 
+test "an object's links come before its data" {
+  object = Ref { address: 4, shape: header.in_place(links: 2, words: 3), generation: 0 }
+  expect object.link_slot(0) == 5 and object.word_slot(2) == 9
+}
+
 test "a blank object is blank, even in memory that has been used" {
   var heap = CopyingHeap(small)
   for _ in 0..100 {
@@ -277,7 +282,7 @@ fn Twins.expect_same_objects(self) {
     addresses[id] = address
     object = @plain.objects[id]
     words = if address >= stale { space.from[address - stale..] } else { space.to[address..] }
-    expect words[0] == header.in_place(object.size(), object.links.size)
+    expect words[0] == header.in_place(object.links.size, object.words.size)
     expect words[1 + object.links.size..object.size()] == object.words
     for index, child in object.links { pending.push((words[1 + index] | (address & stale), child)) }
   }

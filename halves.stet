@@ -88,32 +88,12 @@ pub fn Halves.room(self) -> Int {
 }
 
 // Makes an object, and returns its address. The caller has to store its links and data.
-pub fn Halves.place(edit self, size: ObjectSize, link_count: Size) -> u32 {
-  require size <= @room() <= @gap(), link_count < size
+pub fn Halves.place(edit self, link_count: Size, word_count: Size) -> u32 {
+  require 1 + link_count + word_count <= @room() <= @gap()
 
-  @gap_end -= size
-  @to[@gap_end] = header.in_place(size, link_count)
+  @gap_end -= 1 + link_count + word_count
+  @to[@gap_end] = header.in_place(link_count, word_count)
   u32(@gap_end)
-}
-
-pub fn Halves.link_count(self, object: u32) -> Int { header.link_count(@to[object]) }
-
-pub fn Halves.word_count(self, object: u32) -> Int {
-  header.size_of(@to[object]) - 1 - @link_count(object)
-}
-
-// A slot is the address of a link or a data word. These two test the program's index.
-
-pub fn Halves.link_slot(self, object: u32, index: Int) -> Int {
-  require 0 <= index < @link_count(object)
-
-  Int(object) + 1 + index
-}
-
-pub fn Halves.word_slot(self, object: u32, index: Int) -> Int {
-  require 0 <= index < @word_count(object)
-
-  Int(object) + 1 + @link_count(object) + index
 }
 
 pub fn Halves.store(edit self, slot: Int, value: u32) { @to[slot] = value }
@@ -154,7 +134,7 @@ pub inline fn Halves.move(edit self, link: u32) -> (u32, Size) {
   }
 
   (address, size) = (@gap_start, header.size_of(first_word))
-  if not 1 <= size <= min(@largest_object, @gap()) { corrupt() }
+  if size > min(@largest_object, @gap()) { corrupt() }
   copy_exactly(edit @to[address..address + size], @from[object..object + size])
   @from[object] = header.moved_to(u32(address))
   @gap_start += size
@@ -204,7 +184,7 @@ pub fn Halves.scan(edit self, effort: Size) -> Int {
     } else if @next_object < @gap_start {
       first_word = @to[@next_object]
       (size, link_count) = (header.size_of(first_word), header.link_count(first_word))
-      if not link_count < size <= @gap_start - @next_object { corrupt() }
+      if size > @gap_start - @next_object { corrupt() }
       @next_link = @next_object + 1
       @links_end = @next_link + link_count
       @next_object += size

@@ -1,25 +1,24 @@
-test "objects are laid out from the end of the half, each with its links before its data" {
+test "objects are laid out from the end of the half" {
   var halves = Halves(root_count: 2, half_size: 10, largest_object: 6)
   expect halves.to.size == 10 and halves.from.size == 10 and halves.roots == [null, null]
 
-  object = halves.place(size: 6, link_count: 2)
+  object = halves.place(link_count: 2, word_count: 3)
   expect object == 4 and halves.gap() == 4
-  expect halves.link_count(object) == 2 and halves.word_count(object) == 3
-  expect halves.link_slot(object, 0) == 5 and halves.word_slot(object, 2) == 9
+  expect header.link_count(halves.to[object]) == 2 and header.word_count(halves.to[object]) == 3
 
-  expect halves.place(size: 4, link_count: 0) == 0 and halves.gap() == 0
+  expect halves.place(link_count: 0, word_count: 3) == 0 and halves.gap() == 0
 }
 
 // A cycle has just begun. Both roots lead to a ring of two objects, which hold 11 and 22, and a
 // third object is garbage. Each of the three takes three words.
 fn flipped_ring() -> Halves {
   var halves = Halves(root_count: 2, half_size: 12, largest_object: 3)
-  first = halves.place(size: 3, link_count: 1)
-  second = halves.place(size: 3, link_count: 1)
-  garbage = halves.place(size: 3, link_count: 1)
+  first = halves.place(link_count: 1, word_count: 1)
+  second = halves.place(link_count: 1, word_count: 1)
+  garbage = halves.place(link_count: 1, word_count: 1)
   for (object, link, word) in [(first, second, 11), (second, first, 22), (garbage, first, 33)] {
-    halves.store(halves.link_slot(object, 0), link)
-    halves.store(halves.word_slot(object, 0), u32(word))
+    halves.store(Int(object) + 1, link)
+    halves.store(Int(object) + 2, u32(word))
   }
 
   for index in 0..2 { halves.set_root(index, first) }
@@ -34,8 +33,8 @@ test "an object is copied when it's first touched, and only then" {
   expect halves.move(halves.root(0)) == (0, 3)
   expect halves.move(halves.root(0)) == (0, 0)
   expect halves.move(halves.root(1)) == (0, 0)
-  expect halves.move(halves.to[halves.link_slot(0, 0)]) == (3, 3)
-  expect halves.move(halves.to[halves.link_slot(3, 0)]) == (0, 0)
+  expect halves.move(halves.to[1]) == (3, 3)
+  expect halves.move(halves.to[4]) == (0, 0)
 }
 
 test "a scan of any pace copies what's reachable, and leaves the garbage" {

@@ -1,6 +1,6 @@
 // The first word of an object, which its links and then its data words follow.
 //
-//     in place:  0 | size, 15 bits | link count, 16 bits
+//     in place:  0 | word count, 15 bits | link count, 16 bits
 //     moved:     1 | new address, 31 bits
 
 const moved_bit: u32 = 1 << 31
@@ -12,11 +12,11 @@ pub const max_address = (1 << 31) - 1
 // A number of words, which includes the header.
 pub type ObjectSize = Int where 1 <= it <= max_object_size
 
-pub fn in_place(size: ObjectSize, links: Size) -> u32 {
-  require links < size
-  claim not is_moved(result) and size_of(result) == size and link_count(result) == links
+pub fn in_place(links: Size, words: Size) -> u32 {
+  require 1 + links + words <= max_object_size
+  tested claim not is_moved(result) and link_count(result) == links and word_count(result) == words
 
-  u32(size * 0x1_0000 + links)
+  u32(words * 0x1_0000 + links)
 }
 
 pub fn moved_to(address: u32) -> u32 {
@@ -34,6 +34,8 @@ pub fn new_address(header: u32) -> u32 {
   header - moved_bit
 }
 
-pub fn size_of(header: u32) -> Int { Int(header / 0x1_0000) }
+pub fn size_of(header: u32) -> Int { 1 + link_count(header) + word_count(header) }
 
 pub fn link_count(header: u32) -> Int { Int(header % 0x1_0000) }
+
+pub fn word_count(header: u32) -> Int { Int(header / 0x1_0000) }
