@@ -7,7 +7,7 @@
 pub module
 
 import hint
-import ./halves { Halves, null }
+import ./halves { Halves, Position, null }
 import ./header
 import ./pace { Pace }
 
@@ -100,6 +100,12 @@ pub unique type CopyingHeap {
 
   // This leaves out the latest cycle, whose count is still in `halves`.
   most_copied_earlier: Int = 0,
+
+  // These two let an allocation between cycles skip `make_room`, and are 0 during a cycle. An
+  // object of up to `quick_size` words is allowed, fits and can't make the longest call. One that's
+  // placed below `flip_below` starts the next cycle.
+  quick_size: Position = 0,
+  flip_below: Position = 0,
 }
   claim every pub method {
     @pace.limits == old @pace.limits and if (old self).is_sound() { @is_sound() }
@@ -121,7 +127,7 @@ pub fn CopyingHeap.new(limits: Limits) -> CopyingHeap fails BadLimits {
 //
 // It only fails with :full if live data has gone over the limit. Nothing is lost then, and a
 // refused call still does its share of collecting, so drop some data and call again until it works.
-pub fn CopyingHeap.allocate(edit self, links: [Ref?], words: [u32]) -> Ref fails Refusal {
+pub inline fn CopyingHeap.allocate(edit self, links: [Ref?], words: [u32]) -> Ref fails Refusal {
   tested claim if (old self).is_sound() and @is_within_limit() {
     succeeds == (1 + links.size + words.size <= @pace.limits.largest_object)
   }
@@ -130,14 +136,15 @@ pub fn CopyingHeap.allocate(edit self, links: [Ref?], words: [u32]) -> Ref fails
   claim never allocates
   claim never frees
 
-  (object, steps) = @reserve(links.size, words.size)
+  steps = @reserve(1 + links.size + words.size)
+  object = @halves.place(links.size, words.size)
   for index, link in links { @halves.store(Int(object) + 1 + index, @link_to(link)) }
-  for index, word in words { @halves.store(Int(object) + 1 + links.size + index, word) }
-  @publish(object, steps)
+  @halves.store_all(Int(object) + 1 + links.size, words)
+  @publish(object, header.in_place(links.size, words.size), steps)
 }
 
 // Like allocate, for an object whose links are all none and whose words are all 0.
-pub fn CopyingHeap.allocate_blank(edit self, link_count: Size, word_count: Size) -> Ref
+pub inline fn CopyingHeap.allocate_blank(edit self, link_count: Size, word_count: Size) -> Ref
     fails Refusal {
   tested claim if (old self).is_sound() and @is_within_limit() {
     succeeds == (1 + link_count + word_count <= @pace.limits.largest_object)
@@ -147,10 +154,11 @@ pub fn CopyingHeap.allocate_blank(edit self, link_count: Size, word_count: Size)
   claim never allocates
   claim never frees
 
-  (object, steps) = @reserve(link_count, word_count)
+  steps = @reserve(1 + link_count + word_count)
+  object = @halves.place(link_count, word_count)
   @halves.fill(Int(object) + 1, link_count, null)
   @halves.fill(Int(object) + 1 + link_count, word_count, 0)
-  @publish(object, steps)
+  @publish(object, header.in_place(link_count, word_count), steps)
 }
 
 // Reading a root or a link goes through Baker's barrier, which may move the object that it leads
@@ -255,48 +263,73 @@ fn CopyingHeap.bring_over(edit self, link: u32, kind: CallKind) -> u32 {
   address
 }
 
-// The first part of an allocation does its share of the cycle, and then places the object. Returns
-// the object's address, and the steps that the call will have taken once it has filled it in.
-inline fn CopyingHeap.reserve(edit self, link_count: Size, word_count: Size) -> (u32, Int) {
-  size = 1 + link_count + word_count
+// The first part of an allocation sees that there's room for `size` words. Returns the steps that
+// the call will have taken once it has filled them in.
+inline fn CopyingHeap.reserve(edit self, size: Int) -> Int {
+  if size <= @quick_size { return size }
+
+  hint.cold_path()
+  @make_room(size)
+}
+
+// Does an allocation's share of the cycle, and records the call.
+fn CopyingHeap.make_room(edit self, size: Int) -> Int {
+  require size >= 1
+
+  hint.no_inline()
   if size > @pace.limits.largest_object { fail Refusal.too_large }
   steps = if @halves.is_collecting() { @collect_for(size) } else { 0 }
 
   if size > @halves.room() {
+    hint.cold_path()
+
     // Only a new cycle can find out whether the program has dropped something.
     if not @halves.is_collecting() { @start_cycle() }
-    @end_allocation(steps)
+    @generation += 1
+    @record(:allocate, steps)
     fail Refusal.full
   }
 
-  (@halves.place(link_count, word_count), steps + size)
+  @record(:allocate, steps + size)
+  if not @halves.is_collecting() {
+    hint.cold_path()
+    @quick_size = min(@longest_call.steps, @pace.limits.largest_object)
+    @flip_below = @halves.gap_start + @pace.low_room
+  }
+
+  steps + size
 }
 
 // The last part of an allocation starts a cycle if one is due. The flip comes after the links have
 // been stored so that only the new object has to move at once, and not all that it links to.
-inline fn CopyingHeap.publish(edit self, object: u32, steps: Int) -> Ref {
-  var address = object, copied = 0
-  if not @halves.is_collecting() and @halves.room() < @pace.low_room {
-    @start_cycle()
-    (address, copied) = @halves.move(object | halves.stale)
+inline fn CopyingHeap.publish(edit self, object: u32, shape: u32, steps: Int) -> Ref {
+  var address = object
+  if object < @flip_below {
+    hint.cold_path()
+    address = @start_cycle_with(object, steps)
   }
 
-  @end_allocation(steps + copied)
-  @ref_to(address)
+  @generation += 1
+  Ref { address, shape, generation: @generation }
 }
 
-fn CopyingHeap.end_allocation(edit self, steps: Int) {
-  @generation += 1
-  @record(:allocate, steps)
+// Returns the object's address after the flip.
+fn CopyingHeap.start_cycle_with(edit self, object: u32, steps: Int) -> u32 {
+  hint.no_inline()
+  @start_cycle()
+  (address, copied) = @halves.move(object | halves.stale)
+  @record(:allocate, steps + copied)
+  address
 }
 
 fn CopyingHeap.start_cycle(edit self) {
   @most_copied_earlier = @most_copied()
   @cycles_started += 1
+  (@quick_size, @flip_below) = (0, 0)
   @halves.flip()
 }
 
-fn CopyingHeap.collect_for(edit self, size: ObjectSize) -> Int {
+inline fn CopyingHeap.collect_for(edit self, size: ObjectSize) -> Int {
   work_left = @pace.work_left(@halves.unscanned(), @halves.copied(), @halves.from_used)
   @halves.scan(@pace.effort(size, work_left, @halves.room()))
 }

@@ -96,6 +96,19 @@ test "the report names the first of the longest calls" {
   expect heap.report().longest_call == Call { kind: :root, steps: 7 }
 }
 
+test "between cycles, a larger object is still the longest call, or still refused" {
+  var heap = CopyingHeap(small)
+  for word_count in 0..6 {
+    for _ in 0..2 { _ = heap.allocate_blank(0, word_count) }
+    expect heap.report().longest_call == Call { kind: :allocate, steps: 1 + word_count }
+  }
+
+  heap.set_root(0, heap.allocate_blank(0, 5))
+  heap.run_whole_cycle()
+  expect (try heap.report().longest_call).steps > 7
+  expect heap.allocate_blank(0, 6) fails :too_large
+}
+
 test "reading a link can be the longest call" {
   var heap = CopyingHeap(small)
   heap.set_root(0, heap.allocate([heap.allocate_blank(0, 5)], []))

@@ -88,8 +88,8 @@ pub fn Halves.room(self) -> Int {
 }
 
 // Makes an object, and returns its address. The caller has to store its links and data.
-pub fn Halves.place(edit self, link_count: Size, word_count: Size) -> u32 {
-  require 1 + link_count + word_count <= @room() <= @gap()
+pub inline fn Halves.place(edit self, link_count: Size, word_count: Size) -> u32 {
+  require 1 + link_count + word_count <= @gap()
 
   @gap_end -= 1 + link_count + word_count
   @to[@gap_end] = header.in_place(link_count, word_count)
@@ -98,7 +98,11 @@ pub fn Halves.place(edit self, link_count: Size, word_count: Size) -> u32 {
 
 pub fn Halves.store(edit self, slot: Int, value: u32) { @to[slot] = value }
 
-pub fn Halves.fill(edit self, slot: Int, count: Size, value: u32) {
+pub inline fn Halves.store_all(edit self, slot: Int, values: [u32]) {
+  @to[slot..slot + values.size].copy_from(values)
+}
+
+pub inline fn Halves.fill(edit self, slot: Int, count: Size, value: u32) {
   @to[slot..slot + count].fill(value)
 }
 
