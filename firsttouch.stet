@@ -255,7 +255,7 @@ inline fn CopyingHeap.ref_to(self, address: u32) -> Ref {
 
 // Returns the new address of the object that a stale link leads to, and moves it if need be. This
 // is kept out of line so that the barrier is small enough to go in every caller's loop.
-fn CopyingHeap.bring_over(edit self, link: u32, kind: CallKind) -> u32 {
+simd fn CopyingHeap.bring_over(edit self, link: u32, kind: CallKind) -> u32 {
   hint.no_inline()
   if not @halves.is_collecting() { halves.corrupt() }
   (address, copied) = @halves.move(link)
@@ -273,7 +273,7 @@ inline fn CopyingHeap.reserve(edit self, size: Int) -> Int {
 }
 
 // Does an allocation's share of the cycle, and records the call.
-fn CopyingHeap.make_room(edit self, size: Int) -> Int {
+simd fn CopyingHeap.make_room(edit self, size: Int) -> Int {
   require size >= 1
 
   hint.no_inline()

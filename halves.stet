@@ -14,6 +14,7 @@
 // So the program can't store one, and writes need no barrier.
 import hint
 import ./header { ObjectSize, max_address }
+import ./moving
 
 pub const stale: u32 = 1 << 31
 
@@ -129,26 +130,10 @@ pub fn Halves.is_in_from_space(self, link: u32) -> Bool { (link ^ stale) < @from
 pub inline fn Halves.move(edit self, link: u32) -> (u32, Size) {
   tested claim @is_in_to_space(result.0) and result.1 <= @largest_object
 
-  object = Int(link ^ stale)
-  first_word = @from[object]
-  if header.is_moved(first_word) {
-    copy_address = header.new_address(first_word)
-    if copy_address >= @gap_start { corrupt() }
-    return (copy_address, 0)
-  }
-
-  (address, size) = (@gap_start, header.size_of(first_word))
-  if size > min(@largest_object, @gap()) { corrupt() }
-  copy_exactly(edit @to[address..address + size], @from[object..object + size])
-  @from[object] = header.moved_to(u32(address))
-  @gap_start += size
-  (u32(address), size)
-}
-
-// Copies an object, and makes the copy's links stale.
-fn copy_exactly(edit to: [u32], object: [u32]) {
-  to.copy_from(object)
-  for edit link in to[1..1 + header.link_count(object[0])] { link |= stale }
+  (address, copied) =
+    moving.move(edit @to[..@gap_end], edit @from, link ^ stale, @gap_start, @largest_object)
+  @gap_start += copied
+  (address, copied)
 }
 
 // Starts a cycle by swapping the halves. It takes constant time, since the roots are scanned a few
@@ -166,7 +151,7 @@ pub fn Halves.flip(edit self) {
 // Scans until it has taken `effort` steps or the cycle has ended, and returns the steps that it
 // took. A step visits a header or a link, or copies a word. An object is copied whole, so the last
 // one can take the scan past its effort.
-pub fn Halves.scan(edit self, effort: Size) -> Int {
+pub inline fn Halves.scan(edit self, effort: Size) -> Int {
   tested claim 0 <= result <= effort + @largest_object
   tested claim result >= effort or not @is_collecting()
 
@@ -174,32 +159,46 @@ pub fn Halves.scan(edit self, effort: Size) -> Int {
   tested claim @progress() >= (old self).progress() + result
   tested claim @is_later_in_cycle_than(old self)
 
-  var steps = 0
-  if @roots_left > 0 { steps = @scan_roots(effort) }
-  while steps < effort {
-    if @next_link < @links_end {
-      if @is_in_from_space(@to[@next_link]) {
-        (address, copied) = @move(@to[@next_link])
-        @to[@next_link] = address
-        steps += copied
+  var left: Int = effort
+  if @roots_left > 0 {
+    hint.cold_path()
+    left -= @scan_roots(effort)
+  }
+
+  // The loop works on locals, which stay in registers.
+  var next_link: Position = @next_link, links_end: Position = @links_end
+  var next_object: Position = @next_object, gap_start: Position = @gap_start
+  largest_object = @largest_object
+  edit to = @to[..@gap_end]
+  edit from = @from[..]
+  while left > 0 {
+    if next_link < links_end {
+      object = to[next_link] ^ stale
+      if object < from.size {
+        (address, copied) = moving.move(edit to, edit from, object, gap_start, largest_object)
+        to[next_link] = address
+        gap_start += copied
+        left -= copied
       }
 
-      @next_link += 1
-    } else if @next_object < @gap_start {
-      first_word = @to[@next_object]
-      (size, link_count) = (header.size_of(first_word), header.link_count(first_word))
-      if size > @gap_start - @next_object { corrupt() }
-      @next_link = @next_object + 1
-      @links_end = @next_link + link_count
-      @next_object += size
+      next_link += 1
+    } else if next_object < gap_start {
+      first_word = to[next_object]
+      object_end = next_object + header.size_of(first_word)
+      if object_end > gap_start { corrupt() }
+      next_link = next_object + 1
+      links_end = next_link + header.link_count(first_word)
+      next_object = object_end
     } else {
       break
     }
 
-    steps += 1
+    left -= 1
   }
 
-  steps
+  (@next_link, @links_end, @next_object, @gap_start) =
+    (next_link, links_end, next_object, gap_start)
+  effort - left
 }
 
 // The first part of a scan, which ends when it has taken `effort` steps or passed the last root.
