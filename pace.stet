@@ -3,6 +3,7 @@
 // A half's spare words, those beyond the live limit, are split in two. A cycle starts when less
 // than one part is free, and its allocations have to fit in what's free then. So when it ends, the
 // live data and those allocations leave about one part free again, which is room for the next.
+import hint
 import ./halves { Position }
 import ./header { ObjectSize, max_address }
 
@@ -42,8 +43,13 @@ pub type Pace {
 
   // The rate that finishes the longest cycle in the least room.
   pub readonly top_rate: Rate,
+
+  // The rate that was last worked out. It seldom changes, and is quicker to test than to divide
+  // for.
+  rate: Rate = 0,
 }
   claim @limits.live_limit + 2 * @low_room <= @limits.half_size
+  claim @rate <= @top_rate
   claim @low_room > @limits.largest_object
   claim @is_on_time(
     work_left: @limits.root_count + 2 * @limits.live_limit,
@@ -75,7 +81,7 @@ pub fn Pace.new(limits: Limits) -> Pace fails BadLimits {
 // The most steps that a cycle can still take: one for each word that's waiting to be scanned, and
 // two for each that may yet be copied. Once more than the live limit has been copied, the only
 // bound that's left is what the from-space held.
-pub fn Pace.work_left(self, unscanned: Int, copied: Int, from_used: Int) -> Int {
+pub inline fn Pace.work_left(self, unscanned: Int, copied: Position, from_used: Position) -> Int {
   most_live = if copied <= @limits.live_limit { @limits.live_limit } else { from_used }
   unscanned + 2 * (most_live - copied)
 }
@@ -84,20 +90,26 @@ pub fn Pace.max_effort(self) -> Size { @top_rate * @limits.largest_object }
 
 // The steps that an allocation has to take: its share of the work that's left, in proportion to the
 // part of the remaining room that it takes.
-pub fn Pace.effort(self, size: ObjectSize, work_left: Size, room: Size) -> Size {
+pub inline fn Pace.effort(edit self, size: ObjectSize, work_left: Size, room: Position) -> Size {
   require size <= @limits.largest_object
-  claim result <= @max_effort()
+  tested claim result <= @max_effort()
 
   // A cycle that's on time stays on time, and ends no later than its room does.
-  claim if @is_on_time(work_left, room) {
+  tested claim if @is_on_time(work_left, room) {
     if size < room { @is_on_time(work_left - result, room - size) } else { result >= work_left }
   }
 
   if size > room { return @max_effort() }
 
-  // The share is only above the top rate if the program is over its limit. Then it's better to
-  // refuse an allocation later than to take too long now.
-  min(work_left.ceil_div(room), @top_rate) * size
+  if not 0 <= @rate * room - work_left < room {
+    hint.cold_path()
+
+    // The share is only above the top rate if the program is over its limit. Then it's better to
+    // refuse an allocation later than to take too long now.
+    @rate = min(work_left.ceil_div(room), @top_rate)
+  }
+
+  @rate * size
 }
 
 // Whether the work can be done in the room that's left, without going above the top rate.

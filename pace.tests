@@ -6,12 +6,20 @@ test "the top rate fits the longest cycle into half of the spare words" {
 }
 
 test "effort rises as the room shrinks, but not past the top rate" {
-  pace = Pace(limits)
+  var pace = Pace(limits)
   expect pace.effort(size: 4, work_left: 600, room: 900) == 4
   expect pace.effort(size: 4, work_left: 600, room: 300) == 8
   expect pace.effort(size: 4, work_left: 600, room: 299) == 12
   expect pace.effort(size: 4, work_left: 600, room: 4) == 12
   expect pace.effort(size: 4, work_left: 600, room: 0) == 30
+}
+
+test "effort doesn't depend on the calls before it" (calls: List<(u8, u8)>) {
+  var pace = Pace(limits)
+  for (work_left, room) in calls {
+    var fresh = Pace(limits)
+    expect pace.effort(4, work_left, room) == fresh.effort(4, work_left, room)
+  }
 }
 
 test "the work that's left is judged by the live limit until that's known to be wrong" {
