@@ -97,7 +97,7 @@ pub inline fn Halves.place(edit self, link_count: Size, word_count: Size) -> u32
   u32(@gap_end)
 }
 
-pub fn Halves.store(edit self, slot: Int, value: u32) { @to[slot] = value }
+pub inline fn Halves.store(edit self, slot: Int, value: u32) { @to[slot] = value }
 
 pub inline fn Halves.store_all(edit self, slot: Int, values: [u32]) {
   @to[slot..slot + values.size].copy_from(values)
@@ -107,13 +107,13 @@ pub inline fn Halves.fill(edit self, slot: Int, count: Size, value: u32) {
   @to[slot..slot + count].fill(value)
 }
 
-pub fn Halves.root(self, index: Int) -> u32 {
+pub inline fn Halves.root(self, index: Int) -> u32 {
   require 0 <= index < @roots.size
 
   @roots[index] ^ @parity
 }
 
-pub fn Halves.set_root(edit self, index: Int, link: u32) {
+pub inline fn Halves.set_root(edit self, index: Int, link: u32) {
   require 0 <= index < @roots.size
 
   @roots[index] = link ^ @parity
