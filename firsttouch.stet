@@ -114,7 +114,7 @@ pub unique type CopyingHeap {
 // Takes all the memory that the heap will ever use. This is the one call that isn't short, so make
 // it before the sound starts. Every root starts as none.
 pub fn CopyingHeap.new(limits: Limits) -> CopyingHeap fails BadLimits {
-  tested claim if succeeds { result.is_sound() and result.pace.limits == limits }
+  claim if succeeds { result.is_sound() and result.pace.limits == limits }
 
   CopyingHeap {
     pace: Pace(limits),
@@ -128,11 +128,11 @@ pub fn CopyingHeap.new(limits: Limits) -> CopyingHeap fails BadLimits {
 // It only fails with :full if live data has gone over the limit. Nothing is lost then, and a
 // refused call still does its share of collecting, so drop some data and call again until it works.
 pub inline fn CopyingHeap.allocate(edit self, links: [Ref?], words: [u32]) -> Ref fails Refusal {
-  tested claim if (old self).is_sound() and @is_within_limit() {
+  claim if (old self).is_sound() and @is_within_limit() {
     succeeds == (1 + links.size + words.size <= @pace.limits.largest_object)
   }
 
-  tested claim if succeeds { @is_current(result) }
+  claim if succeeds { @is_current(result) }
   claim never allocates
   claim never frees
 
@@ -146,11 +146,11 @@ pub inline fn CopyingHeap.allocate(edit self, links: [Ref?], words: [u32]) -> Re
 // Like allocate, for an object whose links are all none and whose words are all 0.
 pub inline fn CopyingHeap.allocate_blank(edit self, link_count: Size, word_count: Size) -> Ref
     fails Refusal {
-  tested claim if (old self).is_sound() and @is_within_limit() {
+  claim if (old self).is_sound() and @is_within_limit() {
     succeeds == (1 + link_count + word_count <= @pace.limits.largest_object)
   }
 
-  tested claim if succeeds { @is_current(result) }
+  claim if succeeds { @is_current(result) }
   claim never allocates
   claim never frees
 
@@ -167,6 +167,10 @@ pub inline fn CopyingHeap.allocate_blank(edit self, link_count: Size, word_count
 // In all of the calls below, an index that's out of range or a Ref that has expired is a panic.
 
 pub inline fn CopyingHeap.root(edit self, index: Int) -> Ref? {
+  claim if result is some(target) { @is_current(target) }
+  claim never allocates
+  claim never frees
+
   link = @halves.root(index)
   if @halves.is_in_to_space(link) { return @ref_to(link) }
 
@@ -178,7 +182,7 @@ pub inline fn CopyingHeap.root(edit self, index: Int) -> Ref? {
 }
 
 pub inline fn CopyingHeap.link(edit self, object: Ref, index: Int) -> Ref? {
-  tested claim if result is some(target) { @is_current(target) }
+  claim if result is some(target) { @is_current(target) }
   claim never allocates
   claim never frees
 
@@ -218,9 +222,7 @@ pub fn CopyingHeap.word_count(self, object: Ref) -> Int {
 }
 
 pub fn CopyingHeap.report(self) -> Report {
-  tested claim if @is_sound() and result.longest_call is some(call) {
-    call.steps <= result.step_bound
-  }
+  claim if @is_sound() and result.longest_call is some(call) { call.steps <= result.step_bound }
 
   Report {
     longest_call: if @longest_call.steps > 0 { @longest_call } else { none },
@@ -275,6 +277,13 @@ inline fn CopyingHeap.reserve(edit self, size: Int) -> Int {
 // Does an allocation's share of the cycle, and records the call.
 simd fn CopyingHeap.make_room(edit self, size: Int) -> Int {
   require size >= 1
+  claim if succeeds and (old self).is_sound() and @is_within_limit() {
+    if @halves.is_collecting() {
+      @pace.is_on_time(@work_left_within_limit(), @halves.room() - size)
+    } else {
+      @halves.room() >= @pace.low_room
+    }
+  }
 
   hint.no_inline()
   if size > @pace.limits.largest_object { fail Refusal.too_large }
@@ -342,7 +351,16 @@ spec fn CopyingHeap.is_sound(self) -> Bool {
     and @halves.roots.size == @pace.limits.root_count
     and @halves.largest_object == @pace.limits.largest_object
     and @longest_call.steps <= @step_bound()
+    and @has_true_shortcuts()
     and if @is_within_limit() { @is_on_schedule() }
+}
+
+// An allocation that skips `make_room` would have got nothing else from it.
+spec fn CopyingHeap.has_true_shortcuts(self) -> Bool {
+  if @halves.is_collecting() { return @quick_size == 0 and @flip_below == 0 }
+
+  @quick_size <= min(@longest_call.steps, @pace.limits.largest_object)
+    and if @quick_size > 0 { @flip_below == @halves.gap_start + @pace.low_room }
 }
 
 // The Ref hasn't expired, and its address isn't in the half that's being emptied.
@@ -358,7 +376,10 @@ spec fn CopyingHeap.is_within_limit(self) -> Bool { @most_copied() <= @pace.limi
 spec fn CopyingHeap.is_on_schedule(self) -> Bool {
   if not @halves.is_collecting() { return @halves.room() >= @pace.low_room }
 
-  work_left = @halves.unscanned() + 2 * (@pace.limits.live_limit - @halves.copied())
   @halves.to.size - @halves.from_used < @pace.low_room
-    and @pace.is_on_time(work_left, @halves.room())
+    and @pace.is_on_time(@work_left_within_limit(), @halves.room())
+}
+
+spec fn CopyingHeap.work_left_within_limit(self) -> Int {
+  @halves.unscanned() + 2 * (@pace.limits.live_limit - @halves.copied())
 }

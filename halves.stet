@@ -50,8 +50,8 @@ pub type Halves {
   pub readonly links_end: Position = 0,
   pub readonly next_object: Position = 0,
 } where gap_end <= to.size
-  tested claim @next_object <= @gap_start <= @gap_end and @next_link <= @links_end
-  tested claim @from.size == @to.size <= max_address
+  claim @next_object <= @gap_start <= @gap_end and @next_link <= @links_end
+  claim @from.size == @to.size <= max_address
 
 // The words that count against the limit on a heap's size. One is for null.
 pub fn total_size(root_count: Position, half_size: Position) -> Int {
@@ -128,7 +128,7 @@ pub fn Halves.is_in_from_space(self, link: u32) -> Bool { (link ^ stale) < @from
 // Returns the address of the one copy of the object that a stale link leads to, and the number of
 // words that were copied, which is 0 if the copy had been made already.
 pub inline fn Halves.move(edit self, link: u32) -> (u32, Size) {
-  tested claim @is_in_to_space(result.0) and result.1 <= @largest_object
+  claim @is_in_to_space(result.0) and result.1 <= @largest_object
 
   (address, copied) =
     moving.move(edit @to[..@gap_end], edit @from, link ^ stale, @gap_start, @largest_object)
@@ -152,12 +152,12 @@ pub fn Halves.flip(edit self) {
 // took. A step visits a header or a link, or copies a word. An object is copied whole, so the last
 // one can take the scan past its effort.
 pub inline fn Halves.scan(edit self, effort: Size) -> Int {
-  tested claim 0 <= result <= effort + @largest_object
-  tested claim result >= effort or not @is_collecting()
+  claim 0 <= result <= effort + @largest_object
+  claim result >= effort or not @is_collecting()
 
   // No step is wasted, and nothing changes but the cycle's own progress.
-  tested claim @progress() >= (old self).progress() + result
-  tested claim @is_later_in_cycle_than(old self)
+  claim @progress() >= (old self).progress() + result
+  claim @is_later_in_cycle_than(old self)
 
   var left: Int = effort
   if @roots_left > 0 {

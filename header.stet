@@ -14,7 +14,7 @@ pub type ObjectSize = Int where 1 <= it <= max_object_size
 
 pub fn in_place(links: Size, words: Size) -> u32 {
   require 1 + links + words <= max_object_size
-  tested claim not is_moved(result) and link_count(result) == links and word_count(result) == words
+  claim not is_moved(result) and link_count(result) == links and word_count(result) == words
 
   u32(words * 0x1_0000 + links)
 }

@@ -92,10 +92,10 @@ pub fn Pace.max_effort(self) -> Size { @top_rate * @limits.largest_object }
 // part of the remaining room that it takes.
 pub inline fn Pace.effort(edit self, size: ObjectSize, work_left: Size, room: Position) -> Size {
   require size <= @limits.largest_object
-  tested claim result <= @max_effort()
+  claim result <= @max_effort()
 
   // A cycle that's on time stays on time, and ends no later than its room does.
-  tested claim if @is_on_time(work_left, room) {
+  claim if @is_on_time(work_left, room) {
     if size < room { @is_on_time(work_left - result, room - size) } else { result >= work_left }
   }
 
