@@ -1,7 +1,7 @@
 # Notes
 
 ## Open questions
-- **Is "the longest call" meant in time or in work?** The spec doesn't say. It's reported in steps, where a step is one word that's written, copied or scanned. Reading a clock would cost more than most calls do, and would measure the scheduler too. bench/ shows what that comes to in time.
+- **Is "the longest call" meant in time or in work?** The spec doesn't say. It's reported in steps, where a step is one word that's written, copied or scanned. The spare words of the block that a small object is copied in aren't counted. Reading a clock would cost more than most calls do, and would measure the scheduler too. bench/ shows what that comes to in time.
 - **How long may the program keep an address?** The spec doesn't say. Here it's until the next allocation, since any allocation may swap the halves. Longer than that, an object has to be in a root or linked from one.
 - **What should happen when live data goes over the limit?** The spec only promises something within it. Here calls stay short and nothing is lost, and allocations are refused when there's no room.
 
