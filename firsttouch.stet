@@ -6,7 +6,6 @@
 
 pub module
 
-import hint
 import ./halves { Halves, Position, null }
 import ./header
 import ./pace { Pace }
@@ -174,7 +173,6 @@ pub inline fn CopyingHeap.root(edit self, index: Int) -> Ref? {
   link = @halves.root(index)
   if @halves.is_in_to_space(link) { return @ref_to(link) }
 
-  hint.cold_path()
   if halves.is_null(link) { return none }
   address = @bring_over(link, :root)
   @halves.set_root(index, address)
@@ -190,7 +188,6 @@ pub inline fn CopyingHeap.link(edit self, object: Ref, index: Int) -> Ref? {
   link = @halves.to[slot]
   if @halves.is_in_to_space(link) { return @ref_to(link) }
 
-  hint.cold_path()
   if halves.is_null(link) { return none }
   address = @bring_over(link, :link)
   @halves.store(slot, address)
@@ -256,9 +253,8 @@ inline fn CopyingHeap.ref_to(self, address: u32) -> Ref {
 }
 
 // Returns the new address of the object that a stale link leads to, and moves it if need be. This
-// is kept out of line so that the barrier is small enough to go in every caller's loop.
+// is a function of its own so that the barrier is small enough to go in every caller's loop.
 simd fn CopyingHeap.bring_over(edit self, link: u32, kind: CallKind) -> u32 {
-  hint.no_inline()
   if not @halves.is_collecting() { halves.corrupt() }
   (address, copied) = @halves.move(link)
   if copied > 0 { @record(kind, 1 + copied) }
@@ -270,7 +266,6 @@ simd fn CopyingHeap.bring_over(edit self, link: u32, kind: CallKind) -> u32 {
 inline fn CopyingHeap.reserve(edit self, size: Int) -> Int {
   if size <= @quick_size { return size }
 
-  hint.cold_path()
   @make_room(size)
 }
 
@@ -285,13 +280,10 @@ simd fn CopyingHeap.make_room(edit self, size: Int) -> Int {
     }
   }
 
-  hint.no_inline()
   if size > @pace.limits.largest_object { fail Refusal.too_large }
   steps = if @halves.is_collecting() { @collect_for(size) } else { 0 }
 
   if size > @halves.room() {
-    hint.cold_path()
-
     // Only a new cycle can find out whether the program has dropped something.
     if not @halves.is_collecting() { @start_cycle() }
     @generation += 1
@@ -301,7 +293,6 @@ simd fn CopyingHeap.make_room(edit self, size: Int) -> Int {
 
   @record(:allocate, steps + size)
   if not @halves.is_collecting() {
-    hint.cold_path()
     @quick_size = min(@longest_call.steps, @pace.limits.largest_object)
     @flip_below = @halves.gap_start + @pace.low_room
   }
@@ -313,18 +304,15 @@ simd fn CopyingHeap.make_room(edit self, size: Int) -> Int {
 // been stored so that only the new object has to move at once, and not all that it links to.
 inline fn CopyingHeap.publish(edit self, object: u32, shape: u32, steps: Int) -> Ref {
   var address = object
-  if object < @flip_below {
-    hint.cold_path()
-    address = @start_cycle_with(object, steps)
-  }
+  if object < @flip_below { address = @start_cycle_with(object, steps) }
 
   @generation += 1
   Ref { address, shape, generation: @generation }
 }
 
-// Returns the object's address after the flip.
-fn CopyingHeap.start_cycle_with(edit self, object: u32, steps: Int) -> u32 {
-  hint.no_inline()
+// Returns the object's address after the flip. Being `simd` also keeps this from being inlined,
+// which would crowd the registers of every loop that allocates.
+simd fn CopyingHeap.start_cycle_with(edit self, object: u32, steps: Int) -> u32 {
   @start_cycle()
   (address, copied) = @halves.move(object | halves.stale)
   @record(:allocate, steps + copied)

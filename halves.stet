@@ -12,7 +12,6 @@
 //
 // Only unscanned copies and roots can hold a stale link, and it's replaced before anyone sees it.
 // So the program can't store one, and writes need no barrier.
-import hint
 import ./header { ObjectSize, max_address }
 import ./moving
 
@@ -160,10 +159,7 @@ pub inline fn Halves.scan(edit self, effort: Size) -> Int {
   claim @is_later_in_cycle_than(old self)
 
   var left: Int = effort
-  if @roots_left > 0 {
-    hint.cold_path()
-    left -= @scan_roots(effort)
-  }
+  if @roots_left > 0 { left -= @scan_roots(effort) }
 
   // The loop works on locals, which stay in registers.
   var next_link: Position = @next_link, links_end: Position = @links_end
@@ -203,7 +199,6 @@ pub inline fn Halves.scan(edit self, effort: Size) -> Int {
 
 // The first part of a scan, which ends when it has taken `effort` steps or passed the last root.
 fn Halves.scan_roots(edit self, effort: Size) -> Size {
-  hint.no_inline()
   var steps = 0
   while steps < effort and @roots_left > 0 {
     index = @roots.size - @roots_left

@@ -1,5 +1,4 @@
 // Moves one object from the from-space to the to-space.
-import hint
 import ./header { ObjectSize }
 import ./halves { Position, corrupt, stale }
 
@@ -43,7 +42,6 @@ pub inline fn move(
   if is_small and gap_start <= to.size - block and object <= from.size - block {
     copy_block(edit to[gap_start..gap_start + block], from[object..object + block], link_count)
   } else {
-    hint.cold_path()
     if size > to.size - gap_start { corrupt() }
     copy_exactly(edit to[gap_start..gap_start + size], from[object..object + size], link_count)
   }
@@ -66,7 +64,6 @@ inline fn copy_block(edit to: [u32], from: [u32], link_count: Size) {
 fn copy_exactly(edit to: [u32], from: [u32], link_count: Size) {
   require to.size == from.size, link_count < to.size
 
-  hint.no_inline()
   to.copy_from(from)
   for edit link in to[1..1 + link_count] { link |= stale }
 }

@@ -3,7 +3,6 @@
 // A half's spare words, those beyond the live limit, are split in two. A cycle starts when less
 // than one part is free, and its allocations have to fit in what's free then. So when it ends, the
 // live data and those allocations leave about one part free again, which is room for the next.
-import hint
 import ./halves { Position }
 import ./header { ObjectSize, max_address }
 
@@ -102,8 +101,6 @@ pub inline fn Pace.effort(edit self, size: ObjectSize, work_left: Size, room: Po
   if size > room { return @max_effort() }
 
   if not 0 <= @rate * room - work_left < room {
-    hint.cold_path()
-
     // The share is only above the top rate if the program is over its limit. Then it's better to
     // refuse an allocation later than to take too long now.
     @rate = min(work_left.ceil_div(room), @top_rate)
