@@ -4,10 +4,11 @@
 - **Is "the longest call" meant in time or in work?** The spec doesn't say. It's reported in steps, where a step is one word that's written, copied or scanned. The spare words of the block that a small object is copied in aren't counted. Reading a clock would cost more than most calls do, and would measure the scheduler too. bench/ shows what that comes to in time.
 - **How long may the program keep an address?** The spec doesn't say. Here it's until the next allocation, since any allocation may swap the halves. Longer than that, an object has to be in a root or linked from one.
 - **What should happen when live data goes over the limit?** The spec only promises something within it. Here calls stay short and nothing is lost, and allocations are refused when there's no room.
+- **May the package ask for `may use Random`?** Stet has no globals, so nothing else can tell two heaps apart when they're made alike. A new heap draws one number, and each program that imports the package has to grant that. The other way is for callers to number their heaps, which fails silently if two get the same number.
 
 ## Rules that must always hold
 1. Whatever I can reach from a root stays exactly as I last wrote it, even if I go over the limit.
-2. I'm never given an address in the half that's being emptied, and an address that I kept too long is refused, not followed.
+2. I'm never given an address in the half that's being emptied, and an address that I kept too long, or got from another heap, is refused, not followed.
 3. Two links to one object always compare equal, and links to different objects never do.
 4. Every call is short: none takes more steps than a bound that I can read when I make the heap, and none asks the system for memory.
 5. While my live data stays within the limit that I declared, no allocation is refused for lack of room.

@@ -6,6 +6,7 @@
 
 pub module
 
+import clock
 import ./halves { Halves, Position, null }
 import ./header
 import ./pace { Pace }
@@ -17,7 +18,7 @@ pub type BadLimits = pace.BadLimits
 pub type WordCount = halves.Position
 pub type ObjectSize = header.ObjectSize
 
-// The address of an object. Nothing ties it to one heap, so use it only with the one it came from.
+// The address of an object in one heap. Any other heap refuses it, as if it had expired.
 //
 // Only a few allocations really move objects away from a Ref, but every one of them makes it
 // expire. That way, a program that keeps one too long panics in its first test, and not once a
@@ -32,7 +33,7 @@ pub type Ref {
 
 pub Ref is Equal {
   // Refs from either side of an allocation can have different addresses for one object, or the same
-  // address for two, so there's no answer to give.
+  // address for two, so there's no answer to give. Refs from two heaps are refused in the same way.
   fn equals(self, other: Self) -> Bool {
     if @generation != other.generation { expired() }
     @address == other.address
@@ -54,7 +55,7 @@ inline fn Ref.word_slot(self, index: Int) -> Int {
 }
 
 fn expired() -> never {
-  panic("a Ref was kept across an allocation: keep the object in a root")
+  panic("a Ref is from another heap, or was kept across an allocation: keep the object in a root")
 }
 
 pub type Refusal = too_large | full
@@ -92,8 +93,9 @@ pub unique type CopyingHeap {
   halves: Halves,
   pace: Pace,
 
-  // Counts allocations, and so tells a valid Ref from one that has expired.
-  generation: Int = 0,
+  // Counts allocations, and so tells a valid Ref from one that has expired. It starts at a random
+  // number, so the same comparison tells this heap's Refs from another's.
+  generation: Int,
   longest_call: Call = Call { kind: :allocate, steps: 0 },
   cycles_started: Int = 0,
 
@@ -112,12 +114,13 @@ pub unique type CopyingHeap {
 
 // Takes all the memory that the heap will ever use. This is the one call that isn't short, so make
 // it before the sound starts. Every root starts as none.
-pub fn CopyingHeap.new(limits: Limits) -> CopyingHeap fails BadLimits {
+pub fn CopyingHeap.new(limits: Limits) -> CopyingHeap fails BadLimits uses Random {
   claim if succeeds { result.is_sound() and result.pace.limits == limits }
 
   CopyingHeap {
     pace: Pace(limits),
     halves: Halves(limits.root_count, limits.half_size, limits.largest_object),
+    generation: clock.random_id(1 << 62),
   }
 }
 

@@ -156,6 +156,44 @@ test "an expired Ref or a bad index panics" {
   expect tasks.isolated(() => make_mistake(mistake)) fails tasks.StopReport { .. }
 }
 
+type MixUp =
+  | compare
+  | link
+  | word
+  | set_link
+  | set_word
+  | store
+  | allocate
+  | link_count
+  | word_count
+
+// The two heaps have made as many allocations, and their latest objects have the same address.
+fn mix_up_heaps(mix_up: MixUp?) {
+  var a = CopyingHeap(small), b = CopyingHeap(small)
+  _ = a.allocate_blank(0, 1)
+  _ = b.allocate_blank(0, 3)
+  (of_a, of_b) = (a.allocate_blank(1, 3), b.allocate_blank(1, 1))
+  expect of_a.address == of_b.address
+  match mix_up else return {
+    :compare => if of_a == of_b { b.set_root(0, none) }
+    :link => _ = b.link(of_a, 0)
+    :word => _ = b.word(of_a, 0)
+    :set_link => b.set_link(of_b, 0, of_a)
+    :set_word => b.set_word(of_a, 2, 9)
+    :store => b.set_root(0, of_a)
+    :allocate => _ = b.allocate([of_a], [])
+    :link_count => _ = b.link_count(of_a)
+    :word_count => _ = b.word_count(of_a)
+  }
+}
+
+test "a Ref from another heap panics" {
+  mix_up_heaps(none)
+  sim.allow_panics(1)
+  mix_up = each(MixUp.all)
+  expect tasks.isolated(() => mix_up_heaps(mix_up)) fails tasks.StopReport { .. }
+}
+
 // Makes each call on both the real heap and the plain one, and compares them.
 type Twins {
   heap: CopyingHeap,
