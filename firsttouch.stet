@@ -24,7 +24,8 @@ pub type ObjectSize = header.ObjectSize
 // expire. That way, a program that keeps one too long panics in its first test, and not once a
 // week.
 pub type Ref {
-  address: u32,
+  // Where it is in the to-space.
+  position: u32,
 
   // The object's header, so that an index can be tested without reading it again.
   shape: u32,
@@ -36,22 +37,22 @@ pub Ref is Equal {
   // address for two, so there's no answer to give. Refs from two heaps are refused in the same way.
   fn equals(self, other: Self) -> Bool {
     if @generation != other.generation { expired() }
-    @address == other.address
+    @position == other.position
   }
 }
 
-// A slot is the address of a link or a data word. These two test the program's index.
+// A slot is the position of a link or a data word. These two test the program's index.
 
 inline fn Ref.link_slot(self, index: Int) -> Int {
   require 0 <= index < header.link_count(@shape)
 
-  Int(@address) + 1 + index
+  Int(@position) + 1 + index
 }
 
 inline fn Ref.word_slot(self, index: Int) -> Int {
   require 0 <= index < header.word_count(@shape)
 
-  Int(@address) + 1 + header.link_count(@shape) + index
+  Int(@position) + 1 + header.link_count(@shape) + index
 }
 
 fn expired() -> never {
@@ -169,32 +170,32 @@ pub inline fn CopyingHeap.allocate_blank(edit self, link_count: Size, word_count
 // In all of the calls below, an index that's out of range or a Ref that has expired is a panic.
 
 pub inline fn CopyingHeap.root(edit self, index: Int) -> Ref? {
-  claim if result is some(target) { @is_current(target) }
+  claim if result is some(target) { @is_read_from(target, @halves.roots[index]) }
   claim never allocates
   claim never frees
 
   link = @halves.root(index)
-  if @halves.is_in_to_space(link) { return @ref_to(link) }
+  if @halves.is_in_to_space(link) { return @ref_to(@halves.position_of(link)) }
 
-  if halves.is_null(link) { return none }
-  address = @bring_over(link, :root)
-  @halves.set_root(index, address)
-  @ref_to(address)
+  if link == null { return none }
+  position = @bring_over(link, :root)
+  @halves.set_root(index, @halves.link_to(position))
+  @ref_to(position)
 }
 
 pub inline fn CopyingHeap.link(edit self, object: Ref, index: Int) -> Ref? {
-  claim if result is some(target) { @is_current(target) }
+  claim if result is some(target) { @is_read_from(target, @halves.to[object.link_slot(index)]) }
   claim never allocates
   claim never frees
 
   slot = @unexpired(object).link_slot(index)
   link = @halves.to[slot]
-  if @halves.is_in_to_space(link) { return @ref_to(link) }
+  if @halves.is_in_to_space(link) { return @ref_to(@halves.position_of(link)) }
 
-  if halves.is_null(link) { return none }
-  address = @bring_over(link, :link)
-  @halves.store(slot, address)
-  @ref_to(address)
+  if link == null { return none }
+  position = @bring_over(link, :link)
+  @halves.store(slot, @halves.link_to(position))
+  @ref_to(position)
 }
 
 pub inline fn CopyingHeap.word(self, object: Ref, index: Int) -> u32 {
@@ -248,20 +249,20 @@ inline fn CopyingHeap.unexpired(self, object: Ref) -> Ref {
 }
 
 inline fn CopyingHeap.link_to(self, target: Ref?) -> u32 {
-  if target is some(object) { @unexpired(object).address } else { null }
+  if target is some(object) { @halves.link_to(@unexpired(object).position) } else { null }
 }
 
-inline fn CopyingHeap.ref_to(self, address: u32) -> Ref {
-  Ref { address, shape: @halves.to[address], generation: @generation }
+inline fn CopyingHeap.ref_to(self, position: u32) -> Ref {
+  Ref { position, shape: @halves.to[position], generation: @generation }
 }
 
-// Returns the new address of the object that a stale link leads to, and moves it if need be. This
+// Returns the new position of the object that a stale link leads to, and moves it if need be. This
 // is a function of its own so that the barrier is small enough to go in every caller's loop.
 simd fn CopyingHeap.bring_over(edit self, link: u32, kind: CallKind) -> u32 {
   if not @halves.is_collecting() { halves.corrupt() }
-  (address, copied) = @halves.move(link)
+  (position, copied) = @halves.move(link)
   if copied > 0 { @record(kind, 1 + copied) }
-  address
+  position
 }
 
 // The first part of an allocation sees that there's room for `size` words. Returns the steps that
@@ -306,20 +307,21 @@ simd fn CopyingHeap.make_room(edit self, size: Int) -> Int {
 // The last part of an allocation starts a cycle if one is due. The flip comes after the links have
 // been stored so that only the new object has to move at once, and not all that it links to.
 inline fn CopyingHeap.publish(edit self, object: u32, shape: u32, steps: Int) -> Ref {
-  var address = object
-  if object < @flip_below { address = @start_cycle_with(object, steps) }
+  var position = object
+  if object < @flip_below { position = @start_cycle_with(object, steps) }
 
   @generation += 1
-  Ref { address, shape, generation: @generation }
+  Ref { position, shape, generation: @generation }
 }
 
-// Returns the object's address after the flip. Being `simd` also keeps this from being inlined,
+// Returns the object's position after the flip. Being `simd` also keeps this from being inlined,
 // which would crowd the registers of every loop that allocates.
 simd fn CopyingHeap.start_cycle_with(edit self, object: u32, steps: Int) -> u32 {
+  link = @halves.link_to(object)
   @start_cycle()
-  (address, copied) = @halves.move(object | halves.stale)
+  (position, copied) = @halves.move(link)
   @record(:allocate, steps + copied)
-  address
+  position
 }
 
 fn CopyingHeap.start_cycle(edit self) {
@@ -354,9 +356,14 @@ spec fn CopyingHeap.has_true_shortcuts(self) -> Bool {
     and if @quick_size > 0 { @flip_below == @halves.gap_start + @pace.low_room }
 }
 
-// The Ref hasn't expired, and its address isn't in the half that's being emptied.
+// The Ref hasn't expired, and its position is inside a half.
 spec fn CopyingHeap.is_current(self, object: Ref) -> Bool {
-  object.generation == @generation and @halves.is_in_to_space(object.address)
+  object.generation == @generation and object.position < @halves.to.size
+}
+
+// The Ref was made from this link, which names the to-space and not the half that's being emptied.
+spec fn CopyingHeap.is_read_from(self, object: Ref, link: u32) -> Bool {
+  @is_current(object) and link == @halves.to_half + object.position
 }
 
 // No cycle has found more live data than was declared.

@@ -27,7 +27,7 @@ test "an object holds what it was given, and what's written to it" {
 }
 
 test "an object's links come before its data" {
-  object = Ref { address: 4, shape: header.in_place(links: 2, words: 3), generation: 0 }
+  object = Ref { position: 4, shape: header.in_place(links: 2, words: 3), generation: 0 }
   expect object.link_slot(0) == 5 and object.word_slot(2) == 9
 }
 
@@ -49,7 +49,7 @@ test "two links to one object are equal, though only one has been updated" {
 
   direct = heap.root(0)
   menu = try heap.root(1)
-  expect heap.halves.is_in_from_space(heap.halves.to[menu.address + 1])
+  expect heap.halves.is_in_from_space(heap.halves.to[menu.position + 1])
   expect heap.link(menu, 0) == direct and direct != menu
 }
 
@@ -156,6 +156,19 @@ test "an expired Ref or a bad index panics" {
   expect tasks.isolated(() => make_mistake(mistake)) fails tasks.StopReport { .. }
 }
 
+// The barrier has no mark to trust. It asks the link itself which half it leads to.
+test "an old address that the scan has missed isn't given out" {
+  sim.allow_panics(1)
+  expect tasks.isolated(() => {
+    var heap = CopyingHeap(small)
+    heap.set_root(0, heap.allocate([], [7]))
+    missed = heap.halves.root(0)
+    heap.run_whole_cycle()
+    heap.halves.set_root(0, missed)
+    heap.root(0) is none
+  }) fails tasks.StopReport { .. }
+}
+
 type MixUp =
   | compare
   | link
@@ -173,7 +186,7 @@ fn mix_up_heaps(mix_up: MixUp?) {
   _ = a.allocate_blank(0, 1)
   _ = b.allocate_blank(0, 3)
   (of_a, of_b) = (a.allocate_blank(1, 3), b.allocate_blank(1, 1))
-  expect of_a.address == of_b.address
+  expect of_a.position == of_b.position
   match mix_up else return {
     :compare => if of_a == of_b { b.set_root(0, none) }
     :link => _ = b.link(of_a, 0)
@@ -218,7 +231,7 @@ fn Twins.new(limits: Limits) -> Twins {
 fn Twins.receive(edit self, ref: Ref?, id: Id?) -> Held? {
   expect (ref is none) == (id is none)
   received = Held { ref: try ref, id: try id }
-  expect is_in_use(@heap.halves, received.ref.address)
+  expect is_in_use(@heap.halves, received.ref.position)
   for other in @held {
     expect (other.ref == received.ref) == (other.id == received.id)
   }
@@ -231,9 +244,9 @@ fn Twins.receive(edit self, ref: Ref?, id: Id?) -> Held? {
   received
 }
 
-// Whether a link leads into the to-space, and not into its gap.
-fn is_in_use(space: Halves, link: u32) -> Bool {
-  link < space.gap_start or space.gap_end <= link < space.to.size
+// Whether a position is in the to-space, and not in its gap.
+fn is_in_use(space: Halves, position: u32) -> Bool {
+  position < space.gap_start or space.gap_end <= position < space.to.size
 }
 
 fn Twins.root(edit self, index: Int) -> Held? {
@@ -313,29 +326,33 @@ fn visits(objects: [u32]) -> Int {
 // through the barrier would finish the cycle's copying and hide what's left half done.
 fn Twins.expect_same_objects(self) {
   space = @heap.halves
-  stale = halves.stale
+  stale = halves.half_bit
   var addresses = Map<Id, u32>(), pending = List<(u32, Id?)>()
   for index, id in @plain.roots { pending.push((space.root(index), id)) }
-  for each_held in @held { pending.push((each_held.ref.address, some(each_held.id))) }
+  for each_held in @held {
+    pending.push((space.link_to(each_held.ref.position), some(each_held.id)))
+  }
 
-  while pending.pop() is some((link, target)) {
-    expect halves.is_null(link) == (target is none)
+  while pending.pop() is some((stored, target)) {
+    expect (stored == null) == (target is none)
     id = target else continue
+
+    // This is a position in the to-space, or one in the from-space with the top bit set.
+    link = stored ^ space.to_half
     is_moved = link >= stale and header.is_moved(space.from[link - stale])
-    address = if is_moved { header.new_address(space.from[link - stale]) } else { link }
+    address = if is_moved { header.new_position(space.from[link - stale]) } else { link }
     if not space.is_collecting() { expect is_in_use(space, link) }
     if addresses.get(id) is some(known) {
       expect address == known
       continue
     }
 
-    // Every link of an object that hasn't been copied leads into the from-space.
     addresses[id] = address
     object = @plain.objects[id]
     words = if address >= stale { space.from[address - stale..] } else { space.to[address..] }
     expect words[0] == header.in_place(object.links.size, object.words.size)
     expect words[1 + object.links.size..object.size()] == object.words
-    for index, child in object.links { pending.push((words[1 + index] | (address & stale), child)) }
+    for index, child in object.links { pending.push((words[1 + index], child)) }
   }
 
   expect Set.of(addresses.values()).size == addresses.size

@@ -1,23 +1,23 @@
-// The heap's memory, which is its roots and two halves of 32-bit words. An address is an index into
-// a half.
+// The heap's memory, which is its roots and two halves of 32-bit words. An address has its half's
+// number in the top bit, and a position in that half below it.
 //
 // The program works in one half, the to-space. A cycle empties the other, the from-space, by
 // copying what's reachable to the start of the to-space. New objects go at its end:
 //
 //     scanned copies | unscanned copies | gap | new objects
 //
-// A link that leads into the from-space has its stale bit set, which is done as the object that
-// holds it is copied. That puts it past the end of the to-space, and null is there too. So the read
-// barrier is one comparison, which an index into the to-space would need anyway.
+// A link that leads into the from-space is stale. Since it names its half, the flip makes it so
+// without touching it. XOR with the to-space's number puts it past the end of that half, and null
+// is there too. So the read barrier is one comparison.
 //
 // Only unscanned copies and roots can hold a stale link, and it's replaced before anyone sees it.
 // So the program can't store one, and writes need no barrier.
 import ./header { ObjectSize, max_address }
 import ./moving
 
-pub const stale: u32 = 1 << 31
+pub const half_bit: u32 = 1 << 31
 
-// The link that leads nowhere, which it does with the stale bit too. No half is this large.
+// The link that leads nowhere. No half is this large.
 pub const null: u32 = 0x7fff_ffff
 
 // Unused words start as this and not as 0, so that the system has to supply every page at the
@@ -26,14 +26,15 @@ const unused: u32 = 0x7fff_ffff
 
 pub type Position = Int where 0 <= it <= max_address
 
+// A half's number, as it stands in an address.
+pub type Half = u32 where it == 0 or it == half_bit
+
 pub type Halves {
   pub readonly to: List<u32>,
   pub readonly from: List<u32>,
   pub readonly largest_object: ObjectSize,
-
-  // Each root is kept as its link XOR the parity, so one change of the parity makes them all stale.
   pub readonly roots: List<u32>,
-  parity: u32 = 0,
+  pub readonly to_half: Half = 0,
 
   // The words that objects, live or not, took up when the from-space was left.
   pub readonly from_used: Position = 0,
@@ -87,7 +88,7 @@ pub fn Halves.room(self) -> Int {
   if @is_collecting() { @gap_end - @from_used } else { @gap() }
 }
 
-// Makes an object, and returns its address. The caller has to store its links and data.
+// Makes an object, and returns its position. The caller has to store its links and data.
 pub inline fn Halves.place(edit self, link_count: Size, word_count: Size) -> u32 {
   require 1 + link_count + word_count <= @gap()
 
@@ -109,30 +110,35 @@ pub inline fn Halves.fill(edit self, slot: Int, count: Size, value: u32) {
 pub inline fn Halves.root(self, index: Int) -> u32 {
   require 0 <= index < @roots.size
 
-  @roots[index] ^ @parity
+  @roots[index]
 }
 
 pub inline fn Halves.set_root(edit self, index: Int, link: u32) {
   require 0 <= index < @roots.size
 
-  @roots[index] = link ^ @parity
+  @roots[index] = link
 }
 
-pub fn is_null(link: u32) -> Bool { (link & ~stale) == null }
+// These two convert between a position in the to-space and the link that leads there.
 
-pub fn Halves.is_in_to_space(self, link: u32) -> Bool { link < @to.size }
+pub inline fn Halves.link_to(self, position: u32) -> u32 { position ^ @to_half }
 
-pub fn Halves.is_in_from_space(self, link: u32) -> Bool { (link ^ stale) < @from.size }
+pub inline fn Halves.position_of(self, link: u32) -> u32 { link ^ @to_half }
 
-// Returns the address of the one copy of the object that a stale link leads to, and the number of
+pub inline fn Halves.is_in_to_space(self, link: u32) -> Bool { @position_of(link) < @to.size }
+
+pub fn Halves.is_in_from_space(self, link: u32) -> Bool { @is_in_to_space(link ^ half_bit) }
+
+// Returns the position of the one copy of the object that a stale link leads to, and the number of
 // words that were copied, which is 0 if the copy had been made already.
 pub inline fn Halves.move(edit self, link: u32) -> (u32, Size) {
-  claim @is_in_to_space(result.0) and result.1 <= @largest_object
+  claim result.0 < @to.size and result.1 <= @largest_object
 
-  (address, copied) =
-    moving.move(edit @to[..@gap_end], edit @from, link ^ stale, @gap_start, @largest_object)
+  object = @position_of(link ^ half_bit)
+  (position, copied) =
+    moving.move(edit @to[..@gap_end], edit @from, object, @gap_start, @largest_object)
   @gap_start += copied
-  (address, copied)
+  (position, copied)
 }
 
 // Starts a cycle by swapping the halves. It takes constant time, since the roots are scanned a few
@@ -142,7 +148,7 @@ pub fn Halves.flip(edit self) {
 
   @from_used = @to.size - @gap()
   swap(edit @to, edit @from)
-  @parity ^= stale
+  @to_half ^= half_bit
   (@gap_start, @gap_end) = (0, @to.size)
   (@roots_left, @next_link, @links_end, @next_object) = (@roots.size, 0, 0, 0)
 }
@@ -164,15 +170,15 @@ pub inline fn Halves.scan(edit self, effort: Size) -> Int {
   // The loop works on locals, which stay in registers.
   var next_link: Position = @next_link, links_end: Position = @links_end
   var next_object: Position = @next_object, gap_start: Position = @gap_start
-  largest_object = @largest_object
+  (largest_object, to_half, from_half) = (@largest_object, @to_half, @to_half ^ half_bit)
   edit to = @to[..@gap_end]
   edit from = @from[..]
   while left > 0 {
     if next_link < links_end {
-      object = to[next_link] ^ stale
+      object = to[next_link] ^ from_half
       if object < from.size {
-        (address, copied) = moving.move(edit to, edit from, object, gap_start, largest_object)
-        to[next_link] = address
+        (position, copied) = moving.move(edit to, edit from, object, gap_start, largest_object)
+        to[next_link] = position ^ to_half
         gap_start += copied
         left -= copied
       }
@@ -203,8 +209,8 @@ fn Halves.scan_roots(edit self, effort: Size) -> Size {
   while steps < effort and @roots_left > 0 {
     index = @roots.size - @roots_left
     if @is_in_from_space(@root(index)) {
-      (address, copied) = @move(@root(index))
-      @set_root(index, address)
+      (position, copied) = @move(@root(index))
+      @set_root(index, @link_to(position))
       steps += copied
     }
 
@@ -215,7 +221,7 @@ fn Halves.scan_roots(edit self, effort: Size) -> Size {
   steps
 }
 
-// Only a bug here, or a Ref from another heap, can lead to this.
+// Only a bug here can lead to this.
 pub fn corrupt() -> never { panic("the heap is corrupt") }
 
 // Rises by one for each word that's copied, and by one for each word or root that the scan passes.

@@ -44,8 +44,8 @@ test "a scan of any pace copies what's reachable, and leaves the garbage" {
 
   // That's two roots, two headers, two links and six copied words.
   expect steps == 12 and halves.copied() == 6
-  expect halves.root(0) == 0 and halves.root(1) == 0
-  expect halves.to[1..3] == [3, 11] and halves.to[4..6] == [0, 22]
+  expect halves.root(0) == half_bit and halves.root(1) == half_bit
+  expect halves.to[1..3] == [half_bit + 3, 11] and halves.to[4..6] == [half_bit, 22]
 }
 
 test "room is kept for the whole from-space until the cycle ends" {
@@ -58,15 +58,19 @@ test "room is kept for the whole from-space until the cycle ends" {
 }
 
 test "each space is exactly one half, and null is in neither" {
-  halves = flipped_ring()
-  for address in u32(0)..27 {
-    expect halves.is_in_to_space(address) == (address < 12)
-    expect halves.is_in_from_space(address | stale) == (address < 12)
-    expect not halves.is_in_from_space(address) and not halves.is_in_to_space(address | stale)
-    expect not is_null(address) and not is_null(address | stale)
-  }
+  var halves = Halves(root_count: 0, half_size: 12, largest_object: 3)
+  for _ in 0..3 {
+    for position in u32(0)..27 {
+      (here, there) = (halves.link_to(position), halves.link_to(position) ^ half_bit)
+      expect halves.is_in_to_space(here) == (position < 12)
+      expect halves.is_in_from_space(there) == (position < 12)
+      expect not halves.is_in_from_space(here) and not halves.is_in_to_space(there)
+      expect here != null and there != null
+    }
 
-  for link in [null, null | stale] {
-    expect is_null(link) and not halves.is_in_to_space(link) and not halves.is_in_from_space(link)
+    expect not halves.is_in_to_space(null) and not halves.is_in_from_space(null)
+    link = halves.link_to(0)
+    halves.flip()
+    expect halves.is_in_from_space(link)
   }
 }

@@ -1,7 +1,7 @@
 // The first word of an object, which its links and then its data words follow.
 //
 //     in place:  0 | word count, 15 bits | link count, 16 bits
-//     moved:     1 | new address, 31 bits
+//     moved:     1 | new position, 31 bits
 
 const moved_bit: u32 = 1 << 31
 
@@ -19,16 +19,16 @@ pub fn in_place(links: Size, words: Size) -> u32 {
   u32(words * 0x1_0000 + links)
 }
 
-pub fn moved_to(address: u32) -> u32 {
-  require address <= max_address
-  claim is_moved(result) and new_address(result) == address
+pub fn moved_to(position: u32) -> u32 {
+  require position <= max_address
+  claim is_moved(result) and new_position(result) == position
 
-  address + moved_bit
+  position + moved_bit
 }
 
 pub fn is_moved(header: u32) -> Bool { header >= moved_bit }
 
-pub fn new_address(header: u32) -> u32 {
+pub fn new_position(header: u32) -> u32 {
   require is_moved(header)
 
   header - moved_bit

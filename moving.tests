@@ -1,5 +1,5 @@
 // The sizes cover both sides of each test that chooses between a block and an exact copy.
-test "a copy has the object's words with its links made stale, and nothing else is harmed" {
+test "a copy has the object's words, and nothing else is harmed" {
   link_count = each(0, 1, 7, 8, 9)
   word_count = each(0, 22, 23, 24, 25, 31, 32)
   size = 1 + link_count + word_count
@@ -10,9 +10,7 @@ test "a copy has the object's words with its links made stale, and nothing else 
 
   expect move(edit to, edit from, object: 3, gap_start: 2, largest_object: 50) == (2, size)
   expect to[..2] == [7, 7]
-  for k in 0..size {
-    expect to[2 + k] == before[3 + k] + (if 1 <= k <= link_count { stale } else { 0 })
-  }
+  expect to[2..2 + size] == before[3..3 + size]
 
   expect from[..3] == before[..3] and from[4..] == before[4..]
   expect move(edit to, edit from, object: 3, gap_start: 2 + size, largest_object: 50) == (2, 0)
