@@ -136,7 +136,7 @@ pub inline fn Halves.move(edit self, link: u32) -> (u32, Size) {
 
   object = @position_of(link ^ half_bit)
   (position, copied) =
-    moving.move(edit @to[..@gap_end], edit @from, object, @gap_start, @largest_object)
+    moving.move(edit @to, edit @from, object, @gap_start, @gap_end, @largest_object)
   @gap_start += copied
   (position, copied)
 }
@@ -171,13 +171,15 @@ pub inline fn Halves.scan(edit self, effort: Size) -> Int {
   var next_link: Position = @next_link, links_end: Position = @links_end
   var next_object: Position = @next_object, gap_start: Position = @gap_start
   (largest_object, to_half, from_half) = (@largest_object, @to_half, @to_half ^ half_bit)
-  edit to = @to[..@gap_end]
+  gap_end = @gap_end
+  edit to = @to[..]
   edit from = @from[..]
   while left > 0 {
     if next_link < links_end {
       object = to[next_link] ^ from_half
       if object < from.size {
-        (position, copied) = moving.move(edit to, edit from, object, gap_start, largest_object)
+        (position, copied) =
+          moving.move(edit to, edit from, object, gap_start, gap_end, largest_object)
         to[next_link] = position ^ to_half
         gap_start += copied
         left -= copied

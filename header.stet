@@ -3,7 +3,7 @@
 //     in place:  0 | word count, 15 bits | link count, 16 bits
 //     moved:     1 | new position, 31 bits
 
-const moved_bit: u32 = 1 << 31
+pub const moved_bit: u32 = 1 << 31
 
 // These two limits come from the widths of the header's fields.
 pub const max_object_size = (1 << 15) - 1

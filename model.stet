@@ -56,10 +56,9 @@ spec fn Model.reaches(self, newest: Int?, id: Int, distance: Int) -> Bool {
   decreases distance
 
   if newest == id or @roots.has(id) { return true }
-  distance > 0
-    and any holder in 0..@objects.size {
-      @objects[holder].links.has(id) and @reaches(newest, holder, distance - 1)
-    }
+  distance > 0 and any holder in 0..@objects.size {
+    @objects[holder].links.has(id) and @reaches(newest, holder, distance - 1)
+  }
 }
 
 // These three say that the live objects are the fewest that include the roots and the newest, and
@@ -97,14 +96,20 @@ pub proof fn nothing_else_is_live(model: Model, newest: Int?, kept: [Int], id: I
   unfold model.is_live(newest, id)
   prove every distance: Distance {
     if model.reaches(newest, id, distance.links) { kept.has(id) }
-  } by { reached_is_kept(model, newest, kept, id, distance.links) }
+  } by {
+    reached_is_kept(model, newest, kept, id, distance.links)
+  }
 }
 
 pub spec fn Model.is_closed(self, newest: Int?, kept: [Int]) -> Bool {
   (if newest is some(id) { kept.has(id) })
-    and (every root in @roots { if root is some(id) { kept.has(id) } })
+    and (every root in @roots {
+      if root is some(id) { kept.has(id) }
+    })
     and every holder in kept {
-      every link in @object(holder).links { if link is some(id) { kept.has(id) } }
+      every link in @object(holder).links {
+        if link is some(id) { kept.has(id) }
+      }
     }
 }
 
@@ -116,6 +121,8 @@ proof fn reached_is_kept(model: Model, newest: Int?, kept: [Int], id: Int, dista
   if distance > 0 {
     prove every holder in 0..model.objects.size {
       if model.reaches(newest, holder, distance - 1) { kept.has(holder) }
-    } by { reached_is_kept(model, newest, kept, holder, distance - 1) }
+    } by {
+      reached_is_kept(model, newest, kept, holder, distance - 1)
+    }
   }
 }

@@ -1,0 +1,161 @@
+// Each step of a cycle keeps a layout sound, and leaves its model alone.
+part of layout
+
+pub proof fn move_is_sound(
+  before: Layout,
+  object: Int,
+  position: Int,
+  copied: Int,
+  to: [u32],
+  from: [u32],
+) {
+  spec id = before.id_in_from(object)
+  spec after = before.after_move(object, copied, to, from)
+
+  require before.is_sound(), before.has_old(object)
+  require is_move(
+    before.to, before.from, to, from, object, before.gap_start, before.gap_end, position, copied,
+  )
+
+  claim after.is_sound() and after.is_at(id, position) and after.keeps_places_of(before)
+
+  unfold before.is_sound()
+  prove before.has_header(id)
+  if copied != 0 {
+    prove before.place(id).to < 0
+      and before.place(id).from == object
+      and copied == before.place(id).size()
+    copy_is_sound(before, object, copied, to, from)
+  }
+}
+
+proof fn copy_is_sound(before: Layout, object: Int, copied: Int, to: [u32], from: [u32]) {
+  spec place = before.place(before.id_in_from(object))
+  spec after = before.after_move(object, copied, to, from)
+
+  require before.is_sound(), place.from == object, object >= 0, place.to < 0, copied == place.size()
+  require not header.is_moved(word_at(before.from, object))
+  require is_move(
+    before.to, before.from, to, from, object, before.gap_start, before.gap_end, before.gap_start,
+    copied,
+  )
+
+  claim after.is_sound()
+
+  unfold before.is_sound()
+  prove after.is_in_order()
+  prove after.has_places()
+  prove after.has_owners()
+  prove after.has_headers()
+  prove after.has_words()
+  prove after.has_links()
+  prove after.has_roots()
+  unfold after.is_sound()
+}
+
+// The link that the scan is at belongs to a copy.
+pub proof fn read_next_link(layout: Layout) {
+  spec id = layout.owner(layout.next_link)
+  spec position = layout.place(id).to
+
+  require layout.is_sound(), layout.next_link < layout.links_end
+
+  claim layout.is_at(id, position)
+  claim 0 <= layout.next_link - position - 1 < layout.model.object(id).links.size
+
+  unfold layout.is_sound()
+}
+
+// The scan can pass a link or a root once it isn't stale.
+
+pub proof fn pass_link_is_sound(before: Layout) {
+  spec link = word_at(before.to, before.next_link)
+  spec after = Layout { ..before, next_link: before.next_link + 1 }
+
+  require before.is_sound(), before.next_link < before.links_end
+  require not 0 <= link - before.from_half() < before.to.size
+
+  claim after.is_sound()
+
+  unfold before.is_sound()
+  if after.next_link < after.links_end {
+    prove after.owner(after.next_link) == before.owner(before.next_link)
+  }
+
+  prove after.has_owners()
+  prove after.has_links()
+  unfold after.is_sound()
+}
+
+pub proof fn pass_root_is_sound(before: Layout) {
+  spec link = word_at(before.roots, before.roots.size - before.roots_left)
+  spec after = Layout { ..before, roots_left: before.roots_left - 1 }
+
+  require before.is_sound(), before.roots_left > 0
+  require not 0 <= link - before.from_half() < before.to.size
+
+  claim after.is_sound()
+
+  unfold before.is_sound()
+  prove after.has_roots()
+  unfold after.is_sound()
+}
+
+pub proof fn pass_header_is_sound(before: Layout) {
+  spec after = before.after_header()
+
+  require before.is_sound(),
+    before.next_link == before.links_end,
+    before.next_object < before.gap_start
+
+  claim after.is_sound()
+
+  unfold before.is_sound()
+  id = before.owner(before.next_object)
+  prove before.is_at(id, before.next_object)
+  read_header(before, id, before.next_object)
+  prove after.is_in_order()
+  prove after.has_places()
+  if after.next_link < after.links_end { prove after.owner(after.next_link) == id }
+  prove after.has_owners()
+  prove after.has_links()
+  unfold after.is_sound()
+}
+
+pub proof fn flip_is_sound(before: Layout, newest: Int?) {
+  spec after = before.after_flip(newest)
+
+  require before.is_sound(), before.roots_left == 0, before.next_link == before.links_end
+  require before.next_object == before.gap_start
+
+  claim after.is_sound()
+  claim if newest is some(id) and before.place(id).to >= 0 {
+    after.leads_to(before.link_to(newest), newest, true)
+  }
+
+  unfold before.is_sound()
+  prove every id in 0..after.places.size { after.places[id] == before.place_after_flip(newest, id) }
+  if newest is some(id) { model.start_is_live(before.model, newest, id) }
+  prove every root in before.model.roots {
+    if root is some(id) { before.model.is_live(newest, id) }
+  } by {
+    model.start_is_live(before.model, newest, root else 0)
+  }
+
+  prove after.is_in_order()
+  prove after.has_places()
+  prove after.has_owners()
+  prove after.has_headers()
+  prove after.has_words()
+  prove every id in 0..after.places.size {
+    every index in 0..after.model.object(id).links.size { after.has_link(id, index) }
+  } by {
+    prove before.has_link(id, index)
+    if before.model.is_live(newest, id) and before.model.object(id).links[index] is some(target) {
+      model.link_is_live(before.model, newest, id, target)
+    }
+  }
+
+  prove after.has_roots()
+  unfold after.is_sound()
+}

@@ -1,0 +1,106 @@
+// Each of the program's writes keeps a layout sound, if the model gets the same write.
+part of layout
+
+pub proof fn set_word_is_sound(before: Layout, id: Int, position: Int, index: Int, value: u32) {
+  spec object = before.model.object(id)
+  spec stored = before.after_store(position + 1 + object.links.size + index, value)
+  spec after = Layout { ..stored, model: before.model.with_word(id, index, value) }
+
+  require before.is_sound(), before.is_at(id, position), 0 <= index < object.words.size
+
+  claim after.is_sound()
+
+  unfold before.is_sound()
+  prove after.is_in_order()
+  prove after.has_places()
+  prove after.has_owners()
+  prove after.has_headers()
+  prove after.has_words()
+  prove after.has_links()
+  prove after.has_roots()
+  unfold after.is_sound()
+}
+
+pub proof fn set_link_is_sound(
+  before: Layout,
+  id: Int,
+  position: Int,
+  index: Int,
+  target: Int?,
+  link: u32,
+) {
+  spec stored = before.after_store(position + 1 + index, link)
+  spec after = Layout { ..stored, model: before.model.with_link(id, index, target) }
+
+  require before.is_sound(),
+    before.is_at(id, position),
+    0 <= index < before.model.object(id).links.size
+  require before.leads_to(link, target, false)
+
+  claim after.is_sound()
+
+  // The barrier and the scan store a link to the same target.
+  claim if target == before.model.object(id).links[index] { stored.is_sound() }
+
+  unfold before.is_sound()
+  prove after.is_in_order()
+  prove after.has_places()
+  prove after.has_owners()
+  prove after.has_headers()
+  prove after.has_words()
+  prove after.has_links()
+  prove after.has_roots()
+  unfold after.is_sound()
+  if target == before.model.object(id).links[index] { prove after.model == before.model }
+}
+
+pub proof fn set_root_is_sound(before: Layout, index: Int, target: Int?, link: u32) {
+  spec stored = Layout { ..before, roots: replaced(before.roots, index, link) }
+  spec after = Layout { ..stored, model: before.model.with_root(index, target) }
+
+  require before.is_sound(), before.leads_to(link, target, false)
+
+  claim after.is_sound()
+  claim if before.model.roots.get(index) is some(root) and root == target { stored.is_sound() }
+
+  unfold before.is_sound()
+  prove after.has_roots()
+  unfold after.is_sound()
+  if before.model.roots.get(index) is some(root) and root == target {
+    prove after.model == before.model
+  }
+}
+
+// Whether `to` is the to-space with this object at the end of its gap.
+pub spec fn Layout.is_allocation(self, object: Object, to: [u32]) -> Bool {
+  position = @gap_end - object.size()
+  to.size == @to.size
+    and object.size() <= max_object_size
+    and position >= @gap_start
+    and (every at in 0..to.size { position <= at < @gap_end or to[at] == @to[at] })
+    and word_at(to, position) == object.words.size * 0x1_0000 + object.links.size
+    and (every index, target in object.links {
+      @leads_to(word_at(to, position + 1 + index), target, false)
+    })
+    and every index, word in object.words {
+      word_at(to, position + 1 + object.links.size + index) == word
+    }
+}
+
+pub proof fn allocation_is_sound(before: Layout, object: Object, to: [u32]) {
+  spec after = before.after_allocation(object, to)
+
+  require before.is_sound(), before.is_allocation(object, to)
+
+  claim after.is_sound()
+
+  unfold before.is_sound()
+  prove after.is_in_order()
+  prove after.has_places()
+  prove after.has_owners()
+  prove after.has_headers()
+  prove after.has_words()
+  prove after.has_links()
+  prove after.has_roots()
+  unfold after.is_sound()
+}
