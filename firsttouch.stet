@@ -328,7 +328,7 @@ fn CopyingHeap.start_cycle(edit self) {
   @most_copied_earlier = @most_copied()
   @cycles_started += 1
   (@quick_size, @flip_below) = (0, 0)
-  @halves.flip()
+  @halves.flip(proof_only(none))
 }
 
 inline fn CopyingHeap.collect_for(edit self, size: ObjectSize) -> Int {

@@ -13,6 +13,8 @@
 // Only unscanned copies and roots can hold a stale link, and it's replaced before anyone sees it.
 // So the program can't store one, and writes need no barrier.
 import ./header { ObjectSize, max_address }
+import ./layout { Layout, Ledger, Place }
+import ./model { Model, Object }
 import ./moving
 
 pub const half_bit: u32 = 1 << 31
@@ -49,6 +51,9 @@ pub type Halves {
   pub readonly next_link: Position = 0,
   pub readonly links_end: Position = 0,
   pub readonly next_object: Position = 0,
+
+  // What the memory stands for, which layout.stet explains.
+  pub readonly ledger: ProofOnly<Ledger>,
 } where gap_end <= to.size
   claim @next_object <= @gap_start <= @gap_end and @next_link <= @links_end
   claim @from.size == @to.size <= max_address
@@ -60,14 +65,20 @@ pub fn total_size(root_count: Position, half_size: Position) -> Int {
 
 pub fn Halves.new(root_count: Position, half_size: Position, largest_object: ObjectSize) -> Halves {
   require total_size(root_count, half_size) <= max_address
+  claim result.layout().is_sound() and result.ledger.places.size == 0
+  claim result.ledger.model == Model.empty(root_count)
 
-  Halves {
+  halves = Halves {
     to: List.filled(half_size, unused),
     from: List.filled(half_size, unused),
     largest_object,
     roots: List.filled(root_count, null),
     gap_end: half_size,
+    ledger: proof_only(Ledger { model: Model.empty(root_count), places: [], owners: [] }),
   }
+
+  proof unfold halves.layout().is_sound()
+  halves
 }
 
 pub fn Halves.gap(self) -> Int { @gap_end - @gap_start }
@@ -107,6 +118,17 @@ pub inline fn Halves.fill(edit self, slot: Int, count: Size, value: u32) {
   @to[slot..slot + count].fill(value)
 }
 
+// These two tell the model what the program has just written. They compile to nothing.
+
+pub inline fn Halves.note_write(edit self, model: ProofOnly<Model>) {
+  @ledger = proof_only(Ledger { ..@ledger, model })
+}
+
+pub inline fn Halves.note_object(edit self, object: ProofOnly<Object>) {
+  spec places = @ledger.places + [Place.of_new(object, @gap_end)]
+  @ledger = proof_only(Ledger { ..@ledger, model: @ledger.model.with_object(object), places })
+}
+
 pub inline fn Halves.root(self, index: Int) -> u32 {
   require 0 <= index < @roots.size
 
@@ -132,20 +154,41 @@ pub fn Halves.is_in_from_space(self, link: u32) -> Bool { @is_in_to_space(link ^
 // Returns the position of the one copy of the object that a stale link leads to, and the number of
 // words that were copied, which is 0 if the copy had been made already.
 pub inline fn Halves.move(edit self, link: u32) -> (u32, Size) {
+  spec before = (old self).layout()
+  spec old_position = link - before.from_half()
+
   claim result.0 < @to.size and result.1 <= @largest_object
+  claim if before.is_sound() and before.has_old(old_position) {
+    @layout().is_sound()
+      and @layout().is_at(before.id_in_from(old_position), result.0)
+      and @layout().keeps_places_of(before)
+  }
 
   object = @position_of(link ^ half_bit)
   (position, copied) =
     moving.move(edit @to, edit @from, object, @gap_start, @gap_end, @largest_object)
   @gap_start += copied
+  spec after = before.after_move(object, copied, @to, @from)
+  @ledger = proof_only(after.ledger())
+  proof if before.is_sound() and before.has_old(old_position) {
+    layout.old_position_fits(before, old_position)
+    prove object == old_position
+    layout.move_is_sound(before, object, position, copied, @to, @from)
+    prove @layout() == after
+  }
+
   (position, copied)
 }
 
 // Starts a cycle by swapping the halves. It takes constant time, since the roots are scanned a few
-// at a time, and are read through the barrier like any other link.
-pub fn Halves.flip(edit self) {
+// at a time, and are read through the barrier like any other link. Only the proofs need the
+// position of the newest object, which is live though no root may lead to it.
+pub fn Halves.flip(edit self, newest: ProofOnly<u32?>) {
+  spec id = (old self).layout().target_at(newest)
   require not @is_collecting()
+  claim @layout() == (old self).layout().after_flip(id)
 
+  @ledger = proof_only(@layout().after_flip(id).ledger())
   @from_used = @to.size - @gap()
   swap(edit @to, edit @from)
   @to_half ^= half_bit
@@ -163,9 +206,12 @@ pub inline fn Halves.scan(edit self, effort: Size) -> Int {
   // No step is wasted, and nothing changes but the cycle's own progress.
   claim @progress() >= (old self).progress() + result
   claim @is_later_in_cycle_than(old self)
+  claim @layout().follows((old self).layout())
 
   var left: Int = effort
   if @roots_left > 0 { left -= @scan_roots(effort) }
+  spec start = (old self).layout()
+  spec var now = @layout()
 
   // The loop works on locals, which stay in registers.
   var next_link: Position = @next_link, links_end: Position = @links_end
@@ -175,16 +221,25 @@ pub inline fn Halves.scan(edit self, effort: Size) -> Int {
   edit to = @to[..]
   edit from = @from[..]
   while left > 0 {
+    invariant now == Layout { ..now, to, from, gap_start, next_link, links_end, next_object }
+    invariant now == Layout { ..now, roots: @roots, roots_left: @roots_left, gap_end, to_half }
+    invariant now.follows(start)
+
     if next_link < links_end {
       object = to[next_link] ^ from_half
       if object < from.size {
         (position, copied) =
           moving.move(edit to, edit from, object, gap_start, gap_end, largest_object)
-        to[next_link] = position ^ to_half
+        link = position ^ to_half
+        proof layout.scan_stale_link(start, now, object, copied, link, to, from)
+        spec now = now.after_move(object, copied, to, from).after_store(next_link, link)
+        to[next_link] = link
         gap_start += copied
         left -= copied
       }
 
+      proof layout.scan_link(start, now)
+      spec now = Layout { ..now, next_link: next_link + 1 }
       next_link += 1
     } else if next_object < gap_start {
       first_word = to[next_object]
@@ -193,6 +248,8 @@ pub inline fn Halves.scan(edit self, effort: Size) -> Int {
       next_link = next_object + 1
       links_end = next_link + header.link_count(first_word)
       next_object = object_end
+      proof layout.scan_header(start, now)
+      spec now = now.after_header()
     } else {
       break
     }
@@ -202,20 +259,37 @@ pub inline fn Halves.scan(edit self, effort: Size) -> Int {
 
   (@next_link, @links_end, @next_object, @gap_start) =
     (next_link, links_end, next_object, gap_start)
+  @ledger = proof_only(now.ledger())
+  prove @layout() == now
   effort - left
 }
 
 // The first part of a scan, which ends when it has taken `effort` steps or passed the last root.
 fn Halves.scan_roots(edit self, effort: Size) -> Size {
+  spec start = (old self).layout()
+  claim @layout().follows(start)
+
   var steps = 0
   while steps < effort and @roots_left > 0 {
+    invariant @layout().follows(start)
+
     index = @roots.size - @roots_left
     if @is_in_from_space(@root(index)) {
+      proof if start.is_sound() {
+        layout.read_root(@layout(), index)
+        layout.read_target(@layout(), @root(index), @ledger.model.roots[index])
+      }
+
       (position, copied) = @move(@root(index))
+      proof if start.is_sound() {
+        layout.set_root_is_sound(@layout(), index, @ledger.model.roots[index], @link_to(position))
+      }
+
       @set_root(index, @link_to(position))
       steps += copied
     }
 
+    proof if start.is_sound() { layout.pass_root_is_sound(@layout()) }
     @roots_left -= 1
     steps += 1
   }
@@ -225,6 +299,24 @@ fn Halves.scan_roots(edit self, effort: Size) -> Size {
 
 // Only a bug here can lead to this.
 pub fn corrupt() -> never { panic("the heap is corrupt") }
+
+pub spec fn Halves.layout(self) -> Layout {
+  Layout {
+    to: @to,
+    from: @from,
+    roots: @roots,
+    to_half: @to_half,
+    gap_start: @gap_start,
+    gap_end: @gap_end,
+    roots_left: @roots_left,
+    next_link: @next_link,
+    links_end: @links_end,
+    next_object: @next_object,
+    model: @ledger.model,
+    places: @ledger.places,
+    owners: @ledger.owners,
+  }
+}
 
 // Rises by one for each word that's copied, and by one for each word or root that the scan passes.
 spec fn Halves.progress(self) -> Int { 2 * @copied() - @unscanned() }

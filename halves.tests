@@ -22,7 +22,7 @@ fn flipped_ring() -> Halves {
   }
 
   for index in 0..2 { halves.set_root(index, first) }
-  halves.flip()
+  halves.flip(proof_only(none))
   halves
 }
 
@@ -70,7 +70,7 @@ test "each space is exactly one half, and null is in neither" {
 
     expect not halves.is_in_to_space(null) and not halves.is_in_from_space(null)
     link = halves.link_to(0)
-    halves.flip()
+    halves.flip(proof_only(none))
     expect halves.is_in_from_space(link)
   }
 }

@@ -14,6 +14,9 @@ pub const nowhere = -1
 // in neither was garbage at some flip.
 pub spec data Place { link_count: Int, word_count: Int, to: Int, from: Int }
 
+// What a proof remembers about the halves, beside what's in them. Layout explains the fields.
+pub spec data Ledger { model: Model, places: List<Place>, owners: List<Int> }
+
 // The fields of Halves, as values that a proof can take apart and put together.
 pub spec data Layout {
   to: List<u32>,
@@ -35,6 +38,15 @@ pub spec data Layout {
   owners: List<Int>,
 }
 
+pub spec fn Place.of_new(object: Object, position: Int) -> Place {
+  Place {
+    link_count: object.links.size,
+    word_count: object.words.size,
+    to: position,
+    from: nowhere,
+  }
+}
+
 pub spec fn Place.size(self) -> Int { 1 + @link_count + @word_count }
 
 pub spec fn Place.header(self) -> Int { @word_count * 0x1_0000 + @link_count }
@@ -48,6 +60,10 @@ pub spec fn Layout.is_sound(self) -> Bool {
     and @has_words()
     and @has_links()
     and @has_roots()
+}
+
+pub spec fn Layout.ledger(self) -> Ledger {
+  Ledger { model: @model, places: @places, owners: @owners }
 }
 
 pub spec fn Layout.has(self, id: Int) -> Bool { 0 <= id < @places.size }
@@ -194,6 +210,10 @@ pub spec fn Layout.id_in_from(self, position: Int) -> Int {
   @places.find_where(place => place.from == position) else nowhere
 }
 
+pub spec fn Layout.target_at(self, position: u32?) -> Int? {
+  if position is some(at) { @id_in_to(at) } else { none }
+}
+
 // Whether a target is none or is in the to-space, as all that the program holds have to be.
 pub spec fn Layout.can_link_to(self, target: Int?) -> Bool {
   if target is some(id) { @place(id).to >= 0 }
@@ -208,6 +228,11 @@ pub spec fn Layout.keeps_places_of(self, earlier: Layout) -> Bool {
   @places.size == earlier.places.size and every id, was in earlier.places {
     @places[id] == was or (was.to < 0 and @places[id] == Place { ..was, to: @places[id].to })
   }
+}
+
+// Nothing has happened since an earlier layout but collecting, which no program can notice.
+pub spec fn Layout.follows(self, earlier: Layout) -> Bool {
+  @model == earlier.model and if earlier.is_sound() { @is_sound() and @keeps_places_of(earlier) }
 }
 
 // The rest say what each change to the halves does to their layout. The lemmas in proofs/ show that
@@ -246,13 +271,7 @@ pub spec fn Layout.after_header(self) -> Layout {
 // The object has been written at the end of the gap.
 pub spec fn Layout.after_allocation(self, object: Object, to: [u32]) -> Layout {
   position = @gap_end - object.size()
-  place = Place {
-    link_count: object.links.size,
-    word_count: object.words.size,
-    to: position,
-    from: nowhere,
-  }
-
+  place = Place.of_new(object, position)
   Layout {
     ..self,
     to,

@@ -7,6 +7,10 @@ pub spec data Model { roots: List<Int?>, objects: List<Object> }
 
 pub spec fn Object.size(self) -> Int { 1 + @links.size + @words.size }
 
+pub spec fn Model.empty(root_count: Int) -> Model {
+  Model { roots: range_list(0, root_count).map(_ => none), objects: [] }
+}
+
 pub spec fn Model.has(self, id: Int) -> Bool { 0 <= id < @objects.size }
 
 pub spec fn Model.object(self, id: Int) -> Object {

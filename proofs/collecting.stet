@@ -159,3 +159,51 @@ pub proof fn flip_is_sound(before: Layout, newest: Int?) {
   prove after.has_roots()
   unfold after.is_sound()
 }
+
+// These three are the branches of the scan's loop.
+
+pub proof fn scan_stale_link(
+  start: Layout,
+  now: Layout,
+  object: Int,
+  copied: Int,
+  link: u32,
+  to: [u32],
+  from: [u32],
+) {
+  spec position = link - now.to_half
+  spec moved = now.after_move(object, copied, to, from)
+
+  require now.follows(start), now.next_link < now.links_end, 0 <= object < now.to.size
+  require word_at(now.to, now.next_link) == now.from_half() + object
+  require is_move(now.to, now.from, to, from, object, now.gap_start, now.gap_end, position, copied)
+
+  claim moved.after_store(now.next_link, link).follows(start)
+
+  if start.is_sound() {
+    holder = now.owner(now.next_link)
+    at = now.place(holder).to
+    index = now.next_link - at - 1
+    read_next_link(now)
+    target = now.model.object(holder).links[index]
+    read_link(now, holder, at, index)
+    read_target(now, word_at(now.to, now.next_link), target)
+    move_is_sound(now, object, position, copied, to, from)
+    set_link_is_sound(moved, holder, at, index, target, link)
+  }
+}
+
+pub proof fn scan_link(start: Layout, now: Layout) {
+  require now.follows(start), now.next_link < now.links_end
+  require not 0 <= word_at(now.to, now.next_link) - now.from_half() < now.to.size
+  claim Layout { ..now, next_link: now.next_link + 1 }.follows(start)
+
+  if start.is_sound() { pass_link_is_sound(now) }
+}
+
+pub proof fn scan_header(start: Layout, now: Layout) {
+  require now.follows(start), now.next_link == now.links_end, now.next_object < now.gap_start
+  claim now.after_header().follows(start)
+
+  if start.is_sound() { pass_header_is_sound(now) }
+}

@@ -62,3 +62,10 @@ pub proof fn read_target(layout: Layout, link: Int, target: Int?) {
 
   unfold layout.is_sound()
 }
+
+pub proof fn old_position_fits(layout: Layout, position: Int) {
+  require layout.is_sound(), layout.has_old(position)
+  claim position < layout.from.size
+
+  unfold layout.is_sound()
+}
