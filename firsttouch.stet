@@ -6,9 +6,13 @@
 
 pub module
 
+part promises
+
 import clock
 import ./halves { Halves, Position, null }
 import ./header
+import ./layout { Layout }
+import ./model { Model }
 import ./pace { Pace }
 
 pub type Limits = pace.Limits
@@ -117,6 +121,9 @@ pub unique type CopyingHeap {
 // it before the sound starts. Every root starts as none.
 pub fn CopyingHeap.new(limits: Limits) -> CopyingHeap fails BadLimits uses Random {
   claim if succeeds { result.is_sound() and result.pace.limits == limits }
+  claim if succeeds {
+    result.is_intact() and result.model() == Model.empty(limits.root_count)
+  }
 
   CopyingHeap {
     pace: Pace(limits),
@@ -131,6 +138,11 @@ pub fn CopyingHeap.new(limits: Limits) -> CopyingHeap fails BadLimits uses Rando
 // It only fails with :full if live data has gone over the limit. Nothing is lost then, and a
 // refused call still does its share of collecting, so drop some data and call again until it works.
 pub inline fn CopyingHeap.allocate(edit self, links: [Ref?], words: [u32]) -> Ref fails Refusal {
+  spec contents = (old self).object_of(links, words)
+  spec is_proper = (old self).is_intact() and every link in links { (old self).is_own(link) }
+
+  claim if is_proper and succeeds { @has_added(contents, result, old self) }
+  claim if is_proper and fails { @has_refused(old self) }
   claim if (old self).is_sound() and @is_within_limit() {
     succeeds == (1 + links.size + words.size <= @pace.limits.largest_object)
   }
@@ -140,15 +152,37 @@ pub inline fn CopyingHeap.allocate(edit self, links: [Ref?], words: [u32]) -> Re
   claim never frees
 
   steps = @reserve(1 + links.size + words.size)
+  spec before = @layout()
   object = @halves.place(links.size, words.size)
-  for index, link in links { @halves.store(Int(object) + 1 + index, @link_to(link)) }
+  spec placed = @halves.to
+  for index, link in links {
+    invariant every at in 0..placed.size {
+      object < at <= object + index or @halves.to[at] == placed[at]
+    }
+
+    invariant if is_proper {
+      every k in 0..index {
+        before.leads_to(@halves.to[object + 1 + k], contents.links[k], false)
+      }
+    }
+
+    @halves.store(Int(object) + 1 + index, @link_to(link))
+    proof if is_proper { link_is_fresh(old self, before, link) }
+  }
+
   @halves.store_all(Int(object) + 1 + links.size, words)
+  prove if is_proper { before.is_allocation(contents, @halves.to) }
+  @halves.note_object(proof_only(before), proof_only(contents))
   @publish(object, header.in_place(links.size, words.size), steps)
 }
 
 // Like allocate, for an object whose links are all none and whose words are all 0.
 pub inline fn CopyingHeap.allocate_blank(edit self, link_count: Size, word_count: Size) -> Ref
     fails Refusal {
+  spec contents = model.Object.blank(link_count, word_count)
+
+  claim if (old self).is_intact() and succeeds { @has_added(contents, result, old self) }
+  claim if (old self).is_intact() and fails { @has_refused(old self) }
   claim if (old self).is_sound() and @is_within_limit() {
     succeeds == (1 + link_count + word_count <= @pace.limits.largest_object)
   }
@@ -158,9 +192,12 @@ pub inline fn CopyingHeap.allocate_blank(edit self, link_count: Size, word_count
   claim never frees
 
   steps = @reserve(1 + link_count + word_count)
+  spec before = @layout()
   object = @halves.place(link_count, word_count)
   @halves.fill(Int(object) + 1, link_count, null)
   @halves.fill(Int(object) + 1 + link_count, word_count, 0)
+  prove before.is_allocation(contents, @halves.to)
+  @halves.note_object(proof_only(before), proof_only(contents))
   @publish(object, header.in_place(link_count, word_count), steps)
 }
 
@@ -170,55 +207,157 @@ pub inline fn CopyingHeap.allocate_blank(edit self, link_count: Size, word_count
 // In all of the calls below, an index that's out of range or a Ref that has expired is a panic.
 
 pub inline fn CopyingHeap.root(edit self, index: Int) -> Ref? {
+  claim if (old self).is_intact() { @has_read((old self).model().roots[index], result, old self) }
+
   claim if result is some(target) { @is_read_from(target, @halves.roots[index]) }
   claim never allocates
   claim never frees
 
   link = @halves.root(index)
+  spec target = @model().roots.get(index) else none
+  spec was_intact = @is_intact()
+  proof if was_intact { layout.read_root(@layout(), index) }
+  proof if was_intact { layout.read_target(@layout(), link, target) }
   if @halves.is_in_to_space(link) { return @ref_to(@halves.position_of(link)) }
 
   if link == null { return none }
   position = @bring_over(link, :root)
+  proof if was_intact {
+    layout.set_root_is_sound(@layout(), index, target, @halves.link_to(position))
+  }
+
   @halves.set_root(index, @halves.link_to(position))
+  proof if was_intact { refs_are_kept(old self, self) }
   @ref_to(position)
 }
 
 pub inline fn CopyingHeap.link(edit self, object: Ref, index: Int) -> Ref? {
+  spec id = (old self).id_of(object)
+  spec is_proper = (old self).is_intact() and (old self).is_own(object)
+
+  claim if is_proper {
+    @has_read((old self).model().object(id).links[index], result, old self)
+  }
+
   claim if result is some(target) { @is_read_from(target, @halves.to[object.link_slot(index)]) }
   claim never allocates
   claim never frees
 
   slot = @unexpired(object).link_slot(index)
   link = @halves.to[slot]
+  spec target = @model().object(id).links.get(index) else none
+  proof if is_proper {
+    ref_has_shape(self, object)
+    layout.read_link(@layout(), id, object.position, index)
+    layout.read_target(@layout(), link, target)
+  }
+
   if @halves.is_in_to_space(link) { return @ref_to(@halves.position_of(link)) }
 
   if link == null { return none }
   position = @bring_over(link, :link)
+  proof if is_proper {
+    layout.set_link_is_sound(
+      @layout(),
+      id,
+      object.position,
+      index,
+      target,
+      @halves.link_to(position),
+    )
+  }
+
   @halves.store(slot, @halves.link_to(position))
+  proof if is_proper { refs_are_kept(old self, self) }
   @ref_to(position)
 }
 
 pub inline fn CopyingHeap.word(self, object: Ref, index: Int) -> u32 {
-  @halves.to[@unexpired(object).word_slot(index)]
+  spec is_proper = @is_intact() and @is_own(object)
+  claim if is_proper { result == @model().object(@id_of(object)).words[index] }
+
+  slot = @unexpired(object).word_slot(index)
+  proof if is_proper {
+    ref_has_shape(self, object)
+    layout.read_word(@layout(), @id_of(object), object.position, index)
+  }
+
+  @halves.to[slot]
 }
 
 pub inline fn CopyingHeap.set_root(edit self, index: Int, target: Ref?) {
-  @halves.set_root(index, @link_to(target))
+  spec before = old self
+  spec written = before.model().with_root(index, before.target_of(target))
+  spec is_proper = before.is_intact() and before.is_own(target)
+  claim if is_proper { @has_written(written, before) }
+
+  link = @link_to(target)
+  @halves.set_root(index, link)
+  @halves.note_write(proof_only(written))
+  proof if is_proper {
+    link_is_fresh(before, before.layout(), target)
+    layout.set_root_is_sound(before.layout(), index, before.target_of(target), link)
+    refs_are_kept(before, self)
+  }
 }
 
 pub inline fn CopyingHeap.set_link(edit self, object: Ref, index: Int, target: Ref?) {
-  @halves.store(@unexpired(object).link_slot(index), @link_to(target))
+  spec before = old self
+  spec id = before.id_of(object)
+  spec written = before.model().with_link(id, index, before.target_of(target))
+  spec is_proper = before.is_intact() and before.is_own(object) and before.is_own(target)
+  claim if is_proper { @has_written(written, before) }
+
+  (slot, link) = (@unexpired(object).link_slot(index), @link_to(target))
+  @halves.store(slot, link)
+  @halves.note_write(proof_only(written))
+  proof if is_proper {
+    ref_has_shape(before, object)
+    link_is_fresh(before, before.layout(), target)
+    layout.set_link_is_sound(
+      before.layout(),
+      id,
+      object.position,
+      index,
+      before.target_of(target),
+      link,
+    )
+    refs_are_kept(before, self)
+  }
 }
 
 pub inline fn CopyingHeap.set_word(edit self, object: Ref, index: Int, value: u32) {
+  spec before = old self
+  spec written = before.model().with_word(before.id_of(object), index, value)
+  spec is_proper = before.is_intact() and before.is_own(object)
+  claim if is_proper { @has_written(written, before) }
+
   @halves.store(@unexpired(object).word_slot(index), value)
+  @halves.note_write(proof_only(written))
+  proof if is_proper {
+    ref_has_shape(before, object)
+    layout.set_word_is_sound(before.layout(), before.id_of(object), object.position, index, value)
+    refs_are_kept(before, self)
+  }
 }
 
 pub fn CopyingHeap.link_count(self, object: Ref) -> Int {
+  claim if @is_intact() and @is_own(object) {
+    result == @model().object(@id_of(object)).links.size
+  } by {
+    ref_has_shape(self, object)
+  }
+
   header.link_count(@unexpired(object).shape)
 }
 
 pub fn CopyingHeap.word_count(self, object: Ref) -> Int {
+  claim if @is_intact() and @is_own(object) {
+    result == @model().object(@id_of(object)).words.size
+  } by {
+    ref_has_shape(self, object)
+  }
+
   header.word_count(@unexpired(object).shape)
 }
 
@@ -253,6 +392,18 @@ inline fn CopyingHeap.link_to(self, target: Ref?) -> u32 {
 }
 
 inline fn CopyingHeap.ref_to(self, position: u32) -> Ref {
+  claim if @is_intact() {
+    every id in 0..@layout().places.size {
+      if @layout().is_at(id, position) { @is_valid(result) and @id_of(result) == id }
+    }
+  } by {
+    prove every id in 0..@layout().places.size {
+      if @layout().is_at(id, position) { @is_valid(result) and @id_of(result) == id }
+    } by {
+      layout.read_header(@layout(), id, position)
+    }
+  }
+
   Ref { position, shape: @halves.to[position], generation: @generation }
 }
 
@@ -276,6 +427,11 @@ inline fn CopyingHeap.reserve(edit self, size: Int) -> Int {
 // Does an allocation's share of the cycle, and records the call.
 simd fn CopyingHeap.make_room(edit self, size: Int) -> Int {
   require size >= 1
+  claim if succeeds {
+    @layout().follows((old self).layout()) and @generation == old @generation
+  }
+
+  claim if (old self).is_intact() and fails { @has_refused(old self) }
   claim if succeeds and (old self).is_sound() and @is_within_limit() {
     if @halves.is_collecting() {
       @pace.is_on_time(@work_left_within_limit(), @halves.room() - size)
@@ -289,7 +445,7 @@ simd fn CopyingHeap.make_room(edit self, size: Int) -> Int {
 
   if size > @halves.room() {
     // Only a new cycle can find out whether the program has dropped something.
-    if not @halves.is_collecting() { @start_cycle() }
+    if not @halves.is_collecting() { @start_cycle(proof_only(none)) }
     @generation += 1
     @record(:allocate, steps)
     fail Refusal.full
@@ -307,9 +463,18 @@ simd fn CopyingHeap.make_room(edit self, size: Int) -> Int {
 // The last part of an allocation starts a cycle if one is due. The flip comes after the links have
 // been stored so that only the new object has to move at once, and not all that it links to.
 inline fn CopyingHeap.publish(edit self, object: u32, shape: u32, steps: Int) -> Ref {
+  spec before = (old self).layout()
+  spec id = before.places.size - 1
+  spec is_proper =
+    before.is_sound() and before.is_at(id, object) and shape == before.place(id).header()
+  claim @model() == before.model and @generation == old @generation + 1
+  claim if is_proper { @is_intact() and @is_valid(result) and @id_of(result) == id }
+
+  proof if is_proper { layout.read_header(before, id, object) }
   var position = object
   if object < @flip_below { position = @start_cycle_with(object, steps) }
 
+  proof if is_proper { layout.read_header(@layout(), id, position) }
   @generation += 1
   Ref { position, shape, generation: @generation }
 }
@@ -317,67 +482,38 @@ inline fn CopyingHeap.publish(edit self, object: u32, shape: u32, steps: Int) ->
 // Returns the object's position after the flip. Being `simd` also keeps this from being inlined,
 // which would crowd the registers of every loop that allocates.
 simd fn CopyingHeap.start_cycle_with(edit self, object: u32, steps: Int) -> u32 {
+  spec before = (old self).layout()
+  spec id = before.id_in_to(object)
+  spec is_proper = before.is_sound() and before.is_at(id, object)
+  claim @model() == before.model
+  claim if is_proper { @is_intact() and @layout().is_at(id, result) }
+
   link = @halves.link_to(object)
-  @start_cycle()
+  @start_cycle(proof_only(object))
+  proof if is_proper {
+    layout.read_header(before, id, object)
+    layout.flip_is_sound(before, id)
+    layout.read_target(@layout(), link, id)
+  }
+
   (position, copied) = @halves.move(link)
   @record(:allocate, steps + copied)
   position
 }
 
-fn CopyingHeap.start_cycle(edit self) {
+fn CopyingHeap.start_cycle(edit self, newest: ProofOnly<u32?>) {
+  spec before = (old self).layout()
+  claim @layout() == before.after_flip(before.target_at(newest))
+  claim if before.is_sound() { @is_intact() }
+
   @most_copied_earlier = @most_copied()
   @cycles_started += 1
   (@quick_size, @flip_below) = (0, 0)
-  @halves.flip(proof_only(none))
+  @halves.flip(newest)
+  proof if before.is_sound() { layout.flip_is_sound(before, before.target_at(newest)) }
 }
 
 inline fn CopyingHeap.collect_for(edit self, size: ObjectSize) -> Int {
   work_left = @pace.work_left(@halves.unscanned(), @halves.copied(), @halves.from_used)
   @halves.scan(@pace.effort(size, work_left, @halves.room()))
-}
-
-// The claims above are written in terms of these definitions.
-
-// This holds of a new heap, and after every call.
-spec fn CopyingHeap.is_sound(self) -> Bool {
-  @halves.to.size == @pace.limits.half_size
-    and @halves.roots.size == @pace.limits.root_count
-    and @halves.largest_object == @pace.limits.largest_object
-    and @longest_call.steps <= @step_bound()
-    and @has_true_shortcuts()
-    and if @is_within_limit() { @is_on_schedule() }
-}
-
-// An allocation that skips `make_room` would have got nothing else from it.
-spec fn CopyingHeap.has_true_shortcuts(self) -> Bool {
-  if @halves.is_collecting() { return @quick_size == 0 and @flip_below == 0 }
-
-  @quick_size <= min(@longest_call.steps, @pace.limits.largest_object)
-    and if @quick_size > 0 { @flip_below == @halves.gap_start + @pace.low_room }
-}
-
-// The Ref hasn't expired, and its position is inside a half.
-spec fn CopyingHeap.is_current(self, object: Ref) -> Bool {
-  object.generation == @generation and object.position < @halves.to.size
-}
-
-// The Ref was made from this link, which names the to-space and not the half that's being emptied.
-spec fn CopyingHeap.is_read_from(self, object: Ref, link: u32) -> Bool {
-  @is_current(object) and link == @halves.to_half + object.position
-}
-
-// No cycle has found more live data than was declared.
-spec fn CopyingHeap.is_within_limit(self) -> Bool { @most_copied() <= @pace.limits.live_limit }
-
-// A cycle began with less than `low_room` free and can end in the room that it has left. Between
-// cycles, at least that much is free.
-spec fn CopyingHeap.is_on_schedule(self) -> Bool {
-  if not @halves.is_collecting() { return @halves.room() >= @pace.low_room }
-
-  @halves.to.size - @halves.from_used < @pace.low_room
-    and @pace.is_on_time(@work_left_within_limit(), @halves.room())
-}
-
-spec fn CopyingHeap.work_left_within_limit(self) -> Int {
-  @halves.unscanned() + 2 * (@pace.limits.live_limit - @halves.copied())
 }

@@ -13,7 +13,7 @@
 // Only unscanned copies and roots can hold a stale link, and it's replaced before anyone sees it.
 // So the program can't store one, and writes need no barrier.
 import ./header { ObjectSize, max_address }
-import ./layout { Layout, Ledger, Place }
+import ./layout { Layout, Ledger }
 import ./model { Model, Object }
 import ./moving
 
@@ -124,9 +124,18 @@ pub inline fn Halves.note_write(edit self, model: ProofOnly<Model>) {
   @ledger = proof_only(Ledger { ..@ledger, model })
 }
 
-pub inline fn Halves.note_object(edit self, object: ProofOnly<Object>) {
-  spec places = @ledger.places + [Place.of_new(object, @gap_end)]
-  @ledger = proof_only(Ledger { ..@ledger, model: @ledger.model.with_object(object), places })
+pub inline fn Halves.note_object(edit self, before: ProofOnly<Layout>, object: ProofOnly<Object>) {
+  spec id = before.places.size
+  proved require @layout() == Layout { ..before, to: @to, gap_end: before.gap_end - object.size() }
+  claim @layout() == before.after_allocation(object, @to)
+  claim if before.is_sound() and before.is_allocation(object, @to) {
+    @layout().is_sound() and id == before.model.objects.size
+  }
+
+  @ledger = proof_only(before.after_allocation(object, @to).ledger())
+  proof if before.is_sound() and before.is_allocation(object, @to) {
+    layout.allocation_is_sound(before, object, @to)
+  }
 }
 
 pub inline fn Halves.root(self, index: Int) -> u32 {

@@ -5,6 +5,13 @@
 pub spec data Object { links: List<Int?>, words: List<u32> }
 pub spec data Model { roots: List<Int?>, objects: List<Object> }
 
+pub spec fn Object.blank(link_count: Int, word_count: Int) -> Object {
+  Object {
+    links: range_list(0, link_count).map(_ => none),
+    words: range_list(0, word_count).map(_ => u32(0)),
+  }
+}
+
 pub spec fn Object.size(self) -> Int { 1 + @links.size + @words.size }
 
 pub spec fn Model.empty(root_count: Int) -> Model {

@@ -7,8 +7,8 @@ pub proof fn read_header(layout: Layout, id: Int, position: Int) {
 
   require layout.is_sound(), layout.is_at(id, position)
 
-  claim layout.id_in_to(position) == id and layout.model.has(id)
-  claim position + place.size() <= layout.to.size
+  claim layout.id_in_to(position) == id and layout.model.has(id) and place.size() <= max_object_size
+  claim position + place.size() <= layout.to.size and word_at(layout.to, position) == place.header()
   claim position + place.size() <= layout.gap_start or position >= layout.gap_end
   claim place.link_count == object.links.size == header.link_count(word_at(layout.to, position))
   claim place.word_count == object.words.size == header.word_count(word_at(layout.to, position))

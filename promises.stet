@@ -1,0 +1,155 @@
+// The terms that firsttouch.stet's claims are written in. None of this is compiled.
+part of firsttouch
+
+// This holds of a new heap, and after every call.
+spec fn CopyingHeap.is_sound(self) -> Bool {
+  @halves.to.size == @pace.limits.half_size
+    and @halves.roots.size == @pace.limits.root_count
+    and @halves.largest_object == @pace.limits.largest_object
+    and @longest_call.steps <= @step_bound()
+    and @has_true_shortcuts()
+    and if @is_within_limit() { @is_on_schedule() }
+}
+
+// An allocation that skips `make_room` would have got nothing else from it.
+spec fn CopyingHeap.has_true_shortcuts(self) -> Bool {
+  if @halves.is_collecting() { return @quick_size == 0 and @flip_below == 0 }
+
+  @quick_size <= min(@longest_call.steps, @pace.limits.largest_object)
+    and if @quick_size > 0 { @flip_below == @halves.gap_start + @pace.low_room }
+}
+
+// The Ref hasn't expired, and its position is inside a half.
+spec fn CopyingHeap.is_current(self, object: Ref) -> Bool {
+  object.generation == @generation and object.position < @halves.to.size
+}
+
+// The Ref was made from this link, which names the to-space and not the half that's being emptied.
+spec fn CopyingHeap.is_read_from(self, object: Ref, link: u32) -> Bool {
+  @is_current(object) and link == @halves.to_half + object.position
+}
+
+// No cycle has found more live data than was declared.
+spec fn CopyingHeap.is_within_limit(self) -> Bool { @most_copied() <= @pace.limits.live_limit }
+
+// A cycle began with less than `low_room` free and can end in the room that it has left. Between
+// cycles, at least that much is free.
+spec fn CopyingHeap.is_on_schedule(self) -> Bool {
+  if not @halves.is_collecting() { return @halves.room() >= @pace.low_room }
+
+  @halves.to.size - @halves.from_used < @pace.low_room
+    and @pace.is_on_time(@work_left_within_limit(), @halves.room())
+}
+
+spec fn CopyingHeap.work_left_within_limit(self) -> Int {
+  @halves.unscanned() + 2 * (@pace.limits.live_limit - @halves.copied())
+}
+
+// The objects and roots that the program has written, as if nothing had ever moved.
+internal spec fn CopyingHeap.model(self) -> Model { @halves.ledger.model }
+
+// The memory holds the model. This is true of a new heap, and after every call whose Refs are its
+// own.
+internal spec fn CopyingHeap.is_intact(self) -> Bool { @layout().is_sound() }
+
+spec fn CopyingHeap.layout(self) -> Layout { @halves.layout() }
+
+// Which of the model's objects a Ref leads to.
+internal spec fn CopyingHeap.id_of(self, object: Ref) -> Int { @layout().id_in_to(object.position) }
+
+internal spec fn CopyingHeap.target_of(self, link: Ref?) -> Int? {
+  if link is some(object) { @id_of(object) } else { none }
+}
+
+// The Ref hasn't expired, and has the position and the shape of an object in the to-space.
+internal spec fn CopyingHeap.is_valid(self, object: Ref) -> Bool {
+  object.generation == @generation
+    and @layout().is_at(@id_of(object), object.position)
+    and object.shape == @layout().place(@id_of(object)).header()
+}
+
+// This is true of every Ref that the heap has ever given out, and of none.
+internal spec fn CopyingHeap.is_own(self, link: Ref?) -> Bool {
+  if link is some(object) { object.generation < @generation or @is_valid(object) }
+}
+
+spec fn CopyingHeap.keeps_refs_of(self, earlier: CopyingHeap) -> Bool {
+  @generation == earlier.generation and every object: Ref {
+    if earlier.is_valid(object) {
+      @is_valid(object) and @id_of(object) == earlier.id_of(object)
+    }
+  }
+}
+
+internal spec fn CopyingHeap.object_of(self, links: [Ref?], words: [u32]) -> model.Object {
+  model.Object { links: links.map(link => @target_of(link)), words }
+}
+
+// These four say what each kind of call has done, given the heap as it was before.
+
+spec fn CopyingHeap.has_written(self, written: Model, earlier: CopyingHeap) -> Bool {
+  @is_intact() and @model() == written and @keeps_refs_of(earlier)
+}
+
+spec fn CopyingHeap.has_read(self, target: Int?, answer: Ref?, earlier: CopyingHeap) -> Bool {
+  @has_written(earlier.model(), earlier)
+    and @target_of(answer) == target
+    and if answer is some(object) { @is_valid(object) }
+}
+
+spec fn CopyingHeap.has_added(
+  self,
+  contents: model.Object,
+  answer: Ref,
+  earlier: CopyingHeap,
+) -> Bool {
+  @is_intact()
+    and @model() == earlier.model().with_object(contents)
+    and @generation > earlier.generation
+    and @is_valid(answer)
+    and @id_of(answer) == earlier.model().objects.size
+}
+
+spec fn CopyingHeap.has_refused(self, earlier: CopyingHeap) -> Bool {
+  @is_intact()
+    and @model() == earlier.model()
+    and (@generation > earlier.generation or @keeps_refs_of(earlier))
+}
+
+proof fn ref_has_shape(heap: CopyingHeap, object: Ref) {
+  spec contents = heap.model().object(heap.id_of(object))
+
+  require heap.is_intact(), heap.is_valid(object)
+
+  claim header.link_count(object.shape) == contents.links.size
+  claim header.word_count(object.shape) == contents.words.size
+
+  layout.read_header(heap.layout(), heap.id_of(object), object.position)
+}
+
+proof fn link_is_fresh(heap: CopyingHeap, later: Layout, link: Ref?) {
+  require heap.is_intact(), later.is_sound(), later.keeps_places_of(heap.layout())
+  require if link is some(object) { heap.is_valid(object) }
+  claim if link is some(object) {
+    later.leads_to(later.to_half + object.position, heap.id_of(object), false)
+      and object.position < later.to.size
+  }
+
+  if link is some(object) {
+    layout.read_header(later, heap.id_of(object), object.position)
+  }
+}
+
+proof fn refs_are_kept(earlier: CopyingHeap, later: CopyingHeap) {
+  require later.is_intact(), later.generation == earlier.generation
+  require later.layout().keeps_places_of(earlier.layout())
+  claim later.keeps_refs_of(earlier)
+
+  prove every object: Ref {
+    if earlier.is_valid(object) {
+      later.is_valid(object) and later.id_of(object) == earlier.id_of(object)
+    }
+  } by {
+    layout.read_header(later.layout(), earlier.id_of(object), object.position)
+  }
+}
