@@ -122,7 +122,9 @@ pub unique type CopyingHeap {
 pub fn CopyingHeap.new(limits: Limits) -> CopyingHeap fails BadLimits uses Random {
   claim if succeeds { result.is_sound() and result.pace.limits == limits }
   claim if succeeds {
-    result.is_intact() and result.model() == Model.empty(limits.root_count)
+    result.is_intact()
+      and result.model() == Model.empty(limits.root_count)
+      and result.most_to_copy() == 0
   }
 
   CopyingHeap {
@@ -173,6 +175,7 @@ pub inline fn CopyingHeap.allocate(edit self, links: [Ref?], words: [u32]) -> Re
   @halves.store_all(Int(object) + 1 + links.size, words)
   prove if is_proper { before.is_allocation(contents, @halves.to) }
   @halves.note_object(proof_only(before), proof_only(contents))
+  prove if (old self).is_sound() { @is_sound_with(@halves.room()) and @can_publish(steps) }
   @publish(object, header.in_place(links.size, words.size), steps)
 }
 
@@ -198,6 +201,7 @@ pub inline fn CopyingHeap.allocate_blank(edit self, link_count: Size, word_count
   @halves.fill(Int(object) + 1 + link_count, word_count, 0)
   prove before.is_allocation(contents, @halves.to)
   @halves.note_object(proof_only(before), proof_only(contents))
+  prove if (old self).is_sound() { @is_sound_with(@halves.room()) and @can_publish(steps) }
   @publish(object, header.in_place(link_count, word_count), steps)
 }
 
@@ -218,7 +222,10 @@ pub inline fn CopyingHeap.root(edit self, index: Int) -> Ref? {
   spec was_intact = @is_intact()
   proof if was_intact { layout.read_root(@layout(), index) }
   proof if was_intact { layout.read_target(@layout(), link, target) }
-  if @halves.is_in_to_space(link) { return @ref_to(@halves.position_of(link)) }
+  if @halves.is_in_to_space(link) {
+    prove 0 <= link - @halves.to_half < @halves.to.size
+    return @ref_to(@halves.position_of(link))
+  }
 
   if link == null { return none }
   position = @bring_over(link, :root)
@@ -252,7 +259,10 @@ pub inline fn CopyingHeap.link(edit self, object: Ref, index: Int) -> Ref? {
     layout.read_target(@layout(), link, target)
   }
 
-  if @halves.is_in_to_space(link) { return @ref_to(@halves.position_of(link)) }
+  if @halves.is_in_to_space(link) {
+    prove 0 <= link - @halves.to_half < @halves.to.size
+    return @ref_to(@halves.position_of(link))
+  }
 
   if link == null { return none }
   position = @bring_over(link, :link)
@@ -363,6 +373,9 @@ pub fn CopyingHeap.word_count(self, object: Ref) -> Int {
 
 pub fn CopyingHeap.report(self) -> Report {
   claim if @is_sound() and result.longest_call is some(call) { call.steps <= result.step_bound }
+  claim if @is_intact() { result.most_copied <= @most_to_copy() } by {
+    layout.copies_only_live(@layout())
+  }
 
   Report {
     longest_call: if @longest_call.steps > 0 { @longest_call } else { none },
@@ -392,16 +405,11 @@ inline fn CopyingHeap.link_to(self, target: Ref?) -> u32 {
 }
 
 inline fn CopyingHeap.ref_to(self, position: u32) -> Ref {
-  claim if @is_intact() {
-    every id in 0..@layout().places.size {
-      if @layout().is_at(id, position) { @is_valid(result) and @id_of(result) == id }
-    }
-  } by {
-    prove every id in 0..@layout().places.size {
-      if @layout().is_at(id, position) { @is_valid(result) and @id_of(result) == id }
-    } by {
-      layout.read_header(@layout(), id, position)
-    }
+  spec is_object = @is_intact() and @layout().has_object_at(position)
+  claim if is_object { @is_valid(result) }
+
+  proof if is_object {
+    layout.read_header(@layout(), @layout().id_in_to(position), position)
   }
 
   Ref { position, shape: @halves.to[position], generation: @generation }
@@ -410,6 +418,9 @@ inline fn CopyingHeap.ref_to(self, position: u32) -> Ref {
 // Returns the new position of the object that a stale link leads to, and moves it if need be. This
 // is a function of its own so that the barrier is small enough to go in every caller's loop.
 simd fn CopyingHeap.bring_over(edit self, link: u32, kind: CallKind) -> u32 {
+  claim @layout().has_moved(link, result, (old self).layout())
+  claim if (old self).is_sound() { @is_sound() }
+
   if not @halves.is_collecting() { halves.corrupt() }
   (position, copied) = @halves.move(link)
   if copied > 0 { @record(kind, 1 + copied) }
@@ -419,6 +430,9 @@ simd fn CopyingHeap.bring_over(edit self, link: u32, kind: CallKind) -> u32 {
 // The first part of an allocation sees that there's room for `size` words. Returns the steps that
 // the call will have taken once it has filled them in.
 inline fn CopyingHeap.reserve(edit self, size: Int) -> Int {
+  require size >= 1
+  claim if succeeds and (old self).is_sound() { @has_reserved(size, result) }
+
   if size <= @quick_size { return size }
 
   @make_room(size)
@@ -428,16 +442,16 @@ inline fn CopyingHeap.reserve(edit self, size: Int) -> Int {
 simd fn CopyingHeap.make_room(edit self, size: Int) -> Int {
   require size >= 1
   claim if succeeds {
-    @layout().follows((old self).layout()) and @generation == old @generation
+    @layout().follows((old self).layout())
+      and @generation == old @generation
+      and @most_copied_earlier == old @most_copied_earlier
   }
 
   claim if (old self).is_intact() and fails { @has_refused(old self) }
-  claim if succeeds and (old self).is_sound() and @is_within_limit() {
-    if @halves.is_collecting() {
-      @pace.is_on_time(@work_left_within_limit(), @halves.room() - size)
-    } else {
-      @halves.room() >= @pace.low_room
-    }
+  claim @pace.limits == old @pace.limits
+  claim if succeeds and (old self).is_sound() { @has_reserved(size, result) }
+  claim if fails and (old self).is_sound() {
+    @is_sound() and (size > @pace.limits.largest_object or not @is_within_limit())
   }
 
   if size > @pace.limits.largest_object { fail Refusal.too_large }
@@ -469,6 +483,15 @@ inline fn CopyingHeap.publish(edit self, object: u32, shape: u32, steps: Int) ->
     before.is_sound() and before.is_at(id, object) and shape == before.place(id).header()
   claim @model() == before.model and @generation == old @generation + 1
   claim if is_proper { @is_intact() and @is_valid(result) and @id_of(result) == id }
+  claim if is_proper {
+    @most_to_copy() <= max((old self).most_to_copy(), @live_size(result))
+  }
+
+  claim if (old self).is_sound_with((old self).halves.room())
+      and (old self).can_publish(steps)
+      and object == before.gap_end {
+    @is_sound()
+  }
 
   proof if is_proper { layout.read_header(before, id, object) }
   var position = object
@@ -487,6 +510,9 @@ simd fn CopyingHeap.start_cycle_with(edit self, object: u32, steps: Int) -> u32 
   spec is_proper = before.is_sound() and before.is_at(id, object)
   claim @model() == before.model
   claim if is_proper { @is_intact() and @layout().is_at(id, result) }
+  claim if is_proper {
+    @most_to_copy() <= max((old self).most_to_copy(), @model().live_size(id))
+  }
 
   link = @halves.link_to(object)
   @start_cycle(proof_only(object))
@@ -505,12 +531,20 @@ fn CopyingHeap.start_cycle(edit self, newest: ProofOnly<u32?>) {
   spec before = (old self).layout()
   claim @layout() == before.after_flip(before.target_at(newest))
   claim if before.is_sound() { @is_intact() }
+  claim if before.is_sound() {
+    @layout().live_at_flip() <= @model().live_size(before.target_at(newest))
+      and @most_copied_earlier <= (old self).most_to_copy()
+  }
 
   @most_copied_earlier = @most_copied()
   @cycles_started += 1
   (@quick_size, @flip_below) = (0, 0)
   @halves.flip(newest)
-  proof if before.is_sound() { layout.flip_is_sound(before, before.target_at(newest)) }
+  proof if before.is_sound() {
+    layout.flip_is_sound(before, before.target_at(newest))
+    layout.flip_keeps_only_live(before, before.target_at(newest))
+    layout.copies_only_live(before)
+  }
 }
 
 inline fn CopyingHeap.collect_for(edit self, size: ObjectSize) -> Int {

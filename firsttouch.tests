@@ -217,6 +217,9 @@ type Twins {
 
   // This is worked out from what each call did to the memory, and not from the heap's own count.
   longest_call: Call? = none,
+
+  // The plain heap's live size when the latest cycle started.
+  live_at_flip: Int = 0,
 }
 
 data Held { ref: Ref, id: Id }
@@ -283,6 +286,12 @@ fn Twins.allocate(edit self, links: [Held?], words: [u32]) -> Held? {
   size = if ref is none { 0 } else { 1 + links.size + words.size }
   has_flipped = @heap.cycles_started > cycles
   @expect_reported(:allocate, size + collection_steps(before, @heap.halves, size, has_flipped))
+  if has_flipped {
+    @live_at_flip =
+      size + @plain.live_size(if ref is none { [] } else { links.map(link => link?.id) })
+  }
+
+  expect @heap.halves.copied() <= @live_at_flip
   if ref is none { return none }
 
   id = @plain.allocate(Object { links: links.map(link => link?.id), words: copy words })
@@ -409,9 +418,10 @@ fn Twins.grow(edit self, edit rng: random.Rng, most_live: Int) -> Bool {
   true
 }
 
-// A third of these have the smallest halves that are allowed.
+// A third of these have the smallest halves that are allowed, and some have objects that are too
+// large to be copied as a block.
 fn random_limits(edit rng: random.Rng) -> Limits {
-  largest_object = 1 + rng.below(8)
+  largest_object = 1 + rng.below(if rng.chance(0.7) { 8 } else { 48 })
   live_limit = largest_object + rng.below(100)
   spare = 2 * largest_object + 2 + max(0, rng.below(90) - 30)
   Limits { half_size: live_limit + spare, live_limit, largest_object, root_count: 1 + rng.below(5) }

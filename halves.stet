@@ -129,7 +129,9 @@ pub inline fn Halves.note_object(edit self, before: ProofOnly<Layout>, object: P
   proved require @layout() == Layout { ..before, to: @to, gap_end: before.gap_end - object.size() }
   claim @layout() == before.after_allocation(object, @to)
   claim if before.is_sound() and before.is_allocation(object, @to) {
-    @layout().is_sound() and id == before.model.objects.size
+    @layout().is_sound()
+      and id == before.model.objects.size
+      and @layout().live_at_flip() == before.live_at_flip()
   }
 
   @ledger = proof_only(before.after_allocation(object, @to).ledger())
@@ -152,9 +154,17 @@ pub inline fn Halves.set_root(edit self, index: Int, link: u32) {
 
 // These two convert between a position in the to-space and the link that leads there.
 
-pub inline fn Halves.link_to(self, position: u32) -> u32 { position ^ @to_half }
+pub inline fn Halves.link_to(self, position: u32) -> u32 {
+  claim if position < half_bit { result == @to_half + position }
 
-pub inline fn Halves.position_of(self, link: u32) -> u32 { link ^ @to_half }
+  position ^ @to_half
+}
+
+pub inline fn Halves.position_of(self, link: u32) -> u32 {
+  claim result == if link >= @to_half { link - @to_half } else { link + @to_half }
+
+  link ^ @to_half
+}
 
 pub inline fn Halves.is_in_to_space(self, link: u32) -> Bool { @position_of(link) < @to.size }
 
@@ -167,11 +177,7 @@ pub inline fn Halves.move(edit self, link: u32) -> (u32, Size) {
   spec old_position = link - before.from_half()
 
   claim result.0 < @to.size and result.1 <= @largest_object
-  claim if before.is_sound() and before.has_old(old_position) {
-    @layout().is_sound()
-      and @layout().is_at(before.id_in_from(old_position), result.0)
-      and @layout().keeps_places_of(before)
-  }
+  claim @layout().has_moved(link, result.0, before)
 
   object = @position_of(link ^ half_bit)
   (position, copied) =
@@ -184,6 +190,7 @@ pub inline fn Halves.move(edit self, link: u32) -> (u32, Size) {
     prove object == old_position
     layout.move_is_sound(before, object, position, copied, @to, @from)
     prove @layout() == after
+    layout.read_header(after, before.id_in_from(object), position)
   }
 
   (position, copied)

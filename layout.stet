@@ -60,6 +60,7 @@ pub spec fn Layout.is_sound(self) -> Bool {
     and @has_words()
     and @has_links()
     and @has_roots()
+    and @has_totals()
 }
 
 pub spec fn Layout.ledger(self) -> Ledger {
@@ -200,6 +201,23 @@ pub spec fn Layout.leads_to(self, link: Int, target: Int?, may_be_stale: Bool) -
     or (may_be_stale and place.from >= 0 and link == @from_half() + place.from)
 }
 
+// The copies fill the space below the gap, and with the new objects, all but the gap.
+spec fn Layout.has_totals(self) -> Bool {
+  @gap_start == @places.sum(place => place.size_if(place.from >= 0 and place.to >= 0))
+    and @used() == @places.sum(place => place.size_if(place.to >= 0))
+}
+
+spec fn Place.size_if(self, is_counted: Bool) -> Int {
+  if is_counted { @size() } else { 0 }
+}
+
+pub spec fn Layout.used(self) -> Int { @to.size - (@gap_end - @gap_start) }
+
+// The words that were live when the latest cycle started.
+pub spec fn Layout.live_at_flip(self) -> Int {
+  @places.sum(place => place.size_if(place.from >= 0))
+}
+
 // These two find the object that starts at a position.
 
 pub spec fn Layout.id_in_to(self, position: Int) -> Int {
@@ -210,13 +228,18 @@ pub spec fn Layout.id_in_from(self, position: Int) -> Int {
   @places.find_where(place => place.from == position) else nowhere
 }
 
-pub spec fn Layout.target_at(self, position: u32?) -> Int? {
-  if position is some(at) { @id_in_to(at) } else { none }
+// These two say whether there is one.
+
+pub spec fn Layout.has_object_at(self, position: Int) -> Bool {
+  @is_at(@id_in_to(position), position)
 }
 
-// Whether a target is none or is in the to-space, as all that the program holds have to be.
-pub spec fn Layout.can_link_to(self, target: Int?) -> Bool {
-  if target is some(id) { @place(id).to >= 0 }
+pub spec fn Layout.has_old(self, position: Int) -> Bool {
+  position >= 0 and @has(@id_in_from(position))
+}
+
+pub spec fn Layout.target_at(self, position: u32?) -> Int? {
+  if position is some(at) { @id_in_to(at) } else { none }
 }
 
 pub spec fn Layout.link_to(self, target: Int?) -> Int {
@@ -232,7 +255,20 @@ pub spec fn Layout.keeps_places_of(self, earlier: Layout) -> Bool {
 
 // Nothing has happened since an earlier layout but collecting, which no program can notice.
 pub spec fn Layout.follows(self, earlier: Layout) -> Bool {
-  @model == earlier.model and if earlier.is_sound() { @is_sound() and @keeps_places_of(earlier) }
+  @model == earlier.model
+    and if earlier.is_sound() {
+      @is_sound() and @keeps_places_of(earlier) and @live_at_flip() == earlier.live_at_flip()
+    }
+}
+
+// The object that a stale link led to has its one copy at this position.
+pub spec fn Layout.has_moved(self, link: Int, position: Int, earlier: Layout) -> Bool {
+  old_position = link - earlier.from_half()
+  if earlier.is_sound() and earlier.has_old(old_position) {
+    @follows(earlier)
+      and @has_object_at(position)
+      and @id_in_to(position) == earlier.id_in_from(old_position)
+  }
 }
 
 // The rest say what each change to the halves does to their layout. The lemmas in proofs/ show that
@@ -304,9 +340,4 @@ pub spec fn Layout.after_flip(self, newest: Int?) -> Layout {
 spec fn Layout.place_after_flip(self, newest: Int?, id: Int) -> Place {
   from = if @model.is_live(newest, id) { @place(id).to } else { nowhere }
   Place { ..@place(id), to: nowhere, from }
-}
-
-// Whether an object starts at this position in the from-space.
-pub spec fn Layout.has_old(self, position: Int) -> Bool {
-  position >= 0 and @has(@id_in_from(position))
 }

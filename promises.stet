@@ -2,13 +2,34 @@
 part of firsttouch
 
 // This holds of a new heap, and after every call.
-spec fn CopyingHeap.is_sound(self) -> Bool {
+internal spec fn CopyingHeap.is_sound(self) -> Bool {
+  @is_sound_with(@halves.room()) and (@halves.is_collecting() or @halves.room() >= @pace.low_room)
+}
+
+// This much also holds partway through an allocation, of the room that it will leave.
+spec fn CopyingHeap.is_sound_with(self, room: Int) -> Bool {
   @halves.to.size == @pace.limits.half_size
     and @halves.roots.size == @pace.limits.root_count
     and @halves.largest_object == @pace.limits.largest_object
     and @longest_call.steps <= @step_bound()
     and @has_true_shortcuts()
-    and if @is_within_limit() { @is_on_schedule() }
+    and room >= 0
+    and (if @halves.is_collecting() { @halves.to.size - @halves.from_used < @pace.low_room })
+    and if @is_within_limit() { @is_on_schedule(room) }
+}
+
+// There's room for an object of this size, and its allocation will have taken `steps` by then.
+spec fn CopyingHeap.has_reserved(self, size: Int, steps: Int) -> Bool {
+  size <= @pace.limits.largest_object
+    and @is_sound_with(@halves.room() - size)
+    and @can_publish(steps)
+}
+
+// An allocation that leaves less than `low_room` will start a cycle, and has steps to spare for
+// that.
+spec fn CopyingHeap.can_publish(self, steps: Int) -> Bool {
+  (@halves.is_collecting() or @flip_below == @halves.gap_start + @pace.low_room)
+    and steps + @pace.limits.largest_object <= @step_bound()
 }
 
 // An allocation that skips `make_room` would have got nothing else from it.
@@ -32,13 +53,11 @@ spec fn CopyingHeap.is_read_from(self, object: Ref, link: u32) -> Bool {
 // No cycle has found more live data than was declared.
 spec fn CopyingHeap.is_within_limit(self) -> Bool { @most_copied() <= @pace.limits.live_limit }
 
-// A cycle began with less than `low_room` free and can end in the room that it has left. Between
-// cycles, at least that much is free.
-spec fn CopyingHeap.is_on_schedule(self) -> Bool {
-  if not @halves.is_collecting() { return @halves.room() >= @pace.low_room }
+// The cycle can end in this much room if it's within the limit. Between cycles, the next one could.
+spec fn CopyingHeap.is_on_schedule(self, room: Int) -> Bool {
+  if not @halves.is_collecting() { return room >= @pace.low_room - @pace.limits.largest_object }
 
-  @halves.to.size - @halves.from_used < @pace.low_room
-    and @pace.is_on_time(@work_left_within_limit(), @halves.room())
+  @pace.is_on_time(@work_left_within_limit(), room)
 }
 
 spec fn CopyingHeap.work_left_within_limit(self) -> Int {
@@ -85,10 +104,23 @@ internal spec fn CopyingHeap.object_of(self, links: [Ref?], words: [u32]) -> mod
   model.Object { links: links.map(link => @target_of(link)), words }
 }
 
+// The words that can be reached from the roots, or from the object that's just been allocated.
+internal spec fn CopyingHeap.live_size(self, newest: Ref?) -> Int {
+  @model().live_size(@target_of(newest))
+}
+
+// No cycle so far has copied more than this, and the latest one won't.
+internal spec fn CopyingHeap.most_to_copy(self) -> Int {
+  max(@most_copied_earlier, @layout().live_at_flip())
+}
+
 // These four say what each kind of call has done, given the heap as it was before.
 
 spec fn CopyingHeap.has_written(self, written: Model, earlier: CopyingHeap) -> Bool {
-  @is_intact() and @model() == written and @keeps_refs_of(earlier)
+  @is_intact()
+    and @model() == written
+    and @keeps_refs_of(earlier)
+    and @most_to_copy() == earlier.most_to_copy()
 }
 
 spec fn CopyingHeap.has_read(self, target: Int?, answer: Ref?, earlier: CopyingHeap) -> Bool {
@@ -108,12 +140,14 @@ spec fn CopyingHeap.has_added(
     and @generation > earlier.generation
     and @is_valid(answer)
     and @id_of(answer) == earlier.model().objects.size
+    and @most_to_copy() <= max(earlier.most_to_copy(), @live_size(answer))
 }
 
 spec fn CopyingHeap.has_refused(self, earlier: CopyingHeap) -> Bool {
   @is_intact()
     and @model() == earlier.model()
     and (@generation > earlier.generation or @keeps_refs_of(earlier))
+    and @most_to_copy() <= max(earlier.most_to_copy(), @live_size(none))
 }
 
 proof fn ref_has_shape(heap: CopyingHeap, object: Ref) {

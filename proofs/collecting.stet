@@ -18,6 +18,7 @@ pub proof fn move_is_sound(
   )
 
   claim after.is_sound() and after.is_at(id, position) and after.keeps_places_of(before)
+  claim after.live_at_flip() == before.live_at_flip()
 
   unfold before.is_sound()
   prove before.has_header(id)
@@ -50,6 +51,7 @@ proof fn copy_is_sound(before: Layout, object: Int, copied: Int, to: [u32], from
   prove after.has_words()
   prove after.has_links()
   prove after.has_roots()
+  prove after.has_totals()
   unfold after.is_sound()
 }
 
@@ -157,7 +159,36 @@ pub proof fn flip_is_sound(before: Layout, newest: Int?) {
   }
 
   prove after.has_roots()
+  sum_bounds(after.places, place => place.size_if(place.from >= 0 and place.to >= 0), 0, 0)
+  sum_bounds(after.places, place => place.size_if(place.to >= 0), 0, 0)
+  prove after.has_totals()
   unfold after.is_sound()
+}
+
+// A cycle's places add up to no more than what's live in the model, or than the old half held.
+pub proof fn flip_keeps_only_live(before: Layout, newest: Int?) {
+  spec after = before.after_flip(newest)
+
+  require before.is_sound()
+
+  claim after.live_at_flip() <= before.model.live_size(newest)
+  claim after.live_at_flip() <= before.used()
+
+  unfold before.is_sound()
+  ids = range_list(0, before.places.size)
+  prove every id in ids { before.fits(before.places[id], before.model.object(id)) }
+  prove after.live_at_flip()
+    == ids.sum(id => before.place(id).size_if(before.place_after_flip(newest, id).from >= 0))
+  prove before.places == ids.map(id => before.place(id))
+  prove before.used() == ids.sum(id => before.place(id).size_if(before.place(id).to >= 0))
+}
+
+pub proof fn copies_only_live(layout: Layout) {
+  require layout.is_sound()
+  claim layout.gap_start <= layout.live_at_flip()
+
+  unfold layout.is_sound()
+  prove every id, place in layout.places { layout.fits(place, layout.model.object(id)) }
 }
 
 // These three are the branches of the scan's loop.

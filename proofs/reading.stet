@@ -52,7 +52,7 @@ pub proof fn read_target(layout: Layout, link: Int, target: Int?) {
   require layout.is_sound(), layout.leads_to(link, target, true)
   claim (link == null) == (target is none)
   claim if 0 <= link - layout.to_half < layout.to.size {
-    target is some(id) and layout.is_at(id, link - layout.to_half)
+    target == layout.id_in_to(link - layout.to_half) and layout.has_object_at(link - layout.to_half)
   } else if 0 <= link - layout.from_half() < layout.to.size {
     target == layout.id_in_from(link - layout.from_half())
       and layout.has_old(link - layout.from_half())

@@ -93,6 +93,7 @@ pub proof fn allocation_is_sound(before: Layout, object: Object, to: [u32]) {
   require before.is_sound(), before.is_allocation(object, to)
 
   claim after.is_sound() and before.places.size == before.model.objects.size
+  claim after.live_at_flip() == before.live_at_flip()
 
   unfold before.is_sound()
   prove after.is_in_order()
