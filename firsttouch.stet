@@ -114,17 +114,21 @@ pub unique type CopyingHeap {
   flip_below: Position = 0,
 }
   claim every pub method {
-    @pace.limits == old @pace.limits and if (old self).is_sound() { @is_sound() }
+    @pace.limits == old @pace.limits
+      and @max_effort() == (old self).max_effort()
+      and if (old self).is_sound() { @is_sound() }
   }
 
 // Takes all the memory that the heap will ever use. This is the one call that isn't short, so make
 // it before the sound starts. Every root starts as none.
 pub fn CopyingHeap.new(limits: Limits) -> CopyingHeap fails BadLimits uses Random {
+  claim succeeds == (Pace(limits) succeeds)
   claim if succeeds { result.is_sound() and result.pace.limits == limits }
   claim if succeeds {
     result.is_intact()
       and result.model() == Model.empty(limits.root_count)
       and result.most_to_copy() == 0
+      and result.backlog() == 0
   }
 
   CopyingHeap {
@@ -144,7 +148,11 @@ pub inline fn CopyingHeap.allocate(edit self, links: [Ref?], words: [u32]) -> Re
   spec is_proper = (old self).is_intact() and every link in links { (old self).is_own(link) }
 
   claim if is_proper and succeeds { @has_added(contents, result, old self) }
-  claim if is_proper and fails { @has_refused(old self) }
+  claim if is_proper and fails refusal { @has_refused(refusal, old self) }
+  claim if (old self).is_sound() {
+    (fails :too_large) == (contents.size() > @pace.limits.largest_object)
+  }
+
   claim if (old self).is_sound() and @is_within_limit() {
     succeeds == (1 + links.size + words.size <= @pace.limits.largest_object)
   }
@@ -176,6 +184,7 @@ pub inline fn CopyingHeap.allocate(edit self, links: [Ref?], words: [u32]) -> Re
   prove if is_proper { before.is_allocation(contents, @halves.to) }
   @halves.note_object(proof_only(before), proof_only(contents))
   prove if (old self).is_sound() { @is_sound_with(@halves.room()) and @can_publish(steps) }
+  prove if (old self).is_sound() and is_proper { @backlog() <= (old self).backlog() }
   @publish(object, header.in_place(links.size, words.size), steps)
 }
 
@@ -183,9 +192,14 @@ pub inline fn CopyingHeap.allocate(edit self, links: [Ref?], words: [u32]) -> Re
 pub inline fn CopyingHeap.allocate_blank(edit self, link_count: Size, word_count: Size) -> Ref
     fails Refusal {
   spec contents = model.Object.blank(link_count, word_count)
+  spec is_proper = (old self).is_intact()
 
-  claim if (old self).is_intact() and succeeds { @has_added(contents, result, old self) }
-  claim if (old self).is_intact() and fails { @has_refused(old self) }
+  claim if is_proper and succeeds { @has_added(contents, result, old self) }
+  claim if is_proper and fails refusal { @has_refused(refusal, old self) }
+  claim if (old self).is_sound() {
+    (fails :too_large) == (contents.size() > @pace.limits.largest_object)
+  }
+
   claim if (old self).is_sound() and @is_within_limit() {
     succeeds == (1 + link_count + word_count <= @pace.limits.largest_object)
   }
@@ -202,6 +216,7 @@ pub inline fn CopyingHeap.allocate_blank(edit self, link_count: Size, word_count
   prove before.is_allocation(contents, @halves.to)
   @halves.note_object(proof_only(before), proof_only(contents))
   prove if (old self).is_sound() { @is_sound_with(@halves.room()) and @can_publish(steps) }
+  prove if (old self).is_sound() and is_proper { @backlog() <= (old self).backlog() }
   @publish(object, header.in_place(link_count, word_count), steps)
 }
 
@@ -420,9 +435,14 @@ inline fn CopyingHeap.ref_to(self, position: u32) -> Ref {
 simd fn CopyingHeap.bring_over(edit self, link: u32, kind: CallKind) -> u32 {
   claim @layout().has_moved(link, result, (old self).layout())
   claim if (old self).is_sound() { @is_sound() }
+  claim if (old self).is_intact() and @layout().follows((old self).layout()) {
+    @backlog() <= (old self).backlog()
+  }
 
   if not @halves.is_collecting() { halves.corrupt() }
+  proof if @is_intact() { layout.copies_only_live(@layout()) }
   (position, copied) = @halves.move(link)
+  proof if @is_intact() { layout.copies_only_live(@layout()) }
   if copied > 0 { @record(kind, 1 + copied) }
   position
 }
@@ -432,6 +452,9 @@ simd fn CopyingHeap.bring_over(edit self, link: u32, kind: CallKind) -> u32 {
 inline fn CopyingHeap.reserve(edit self, size: Int) -> Int {
   require size >= 1
   claim if succeeds and (old self).is_sound() { @has_reserved(size, result) }
+  claim if succeeds and (old self).is_sound() and (old self).is_intact() {
+    @backlog_with(@halves.room() - size) <= (old self).backlog()
+  }
 
   if size <= @quick_size { return size }
 
@@ -447,15 +470,21 @@ simd fn CopyingHeap.make_room(edit self, size: Int) -> Int {
       and @most_copied_earlier == old @most_copied_earlier
   }
 
-  claim if (old self).is_intact() and fails { @has_refused(old self) }
+  claim if (old self).is_intact() and fails refusal { @has_refused(refusal, old self) }
   claim @pace.limits == old @pace.limits
   claim if succeeds and (old self).is_sound() { @has_reserved(size, result) }
+  claim if succeeds and (old self).is_sound() and (old self).is_intact() {
+    @backlog_with(@halves.room() - size) <= (old self).backlog()
+  }
+
   claim if fails and (old self).is_sound() {
     @is_sound() and (size > @pace.limits.largest_object or not @is_within_limit())
   }
 
   if size > @pace.limits.largest_object { fail Refusal.too_large }
+  proof if @is_intact() { layout.copies_only_live(@layout()) }
   steps = if @halves.is_collecting() { @collect_for(size) } else { 0 }
+  proof if @is_intact() { layout.copies_only_live(@layout()) }
 
   if size > @halves.room() {
     // Only a new cycle can find out whether the program has dropped something.
@@ -490,7 +519,7 @@ inline fn CopyingHeap.publish(edit self, object: u32, shape: u32, steps: Int) ->
   claim if (old self).is_sound_with((old self).halves.room())
       and (old self).can_publish(steps)
       and object == before.gap_end {
-    @is_sound()
+    @is_sound() and if is_proper { @is_recovering(result, false, old self) }
   }
 
   proof if is_proper { layout.read_header(before, id, object) }
@@ -513,6 +542,8 @@ simd fn CopyingHeap.start_cycle_with(edit self, object: u32, steps: Int) -> u32 
   claim if is_proper {
     @most_to_copy() <= max((old self).most_to_copy(), @model().live_size(id))
   }
+
+  claim if is_proper { @layout().live_at_flip() <= @model().live_size(id) }
 
   link = @halves.link_to(object)
   @start_cycle(proof_only(object))

@@ -455,10 +455,61 @@ test "over the limit, nothing is lost, and the heap recovers when data is droppe
   }
 
   for root in 0..limits.root_count { twins.set_root(root, none) }
-  twins.heap.run_whole_cycle()
   twins.held.clear()
+  var refusals = 0
+  for _ in 0..most_refusals(limits) + 100 {
+    refusals += Int(not twins.grow(edit rng, limits.live_limit))
+  }
+
+  expect refusals <= most_refusals(limits)
+
+  // Once a whole cycle has been within the limit, nothing is refused. In a tight half, the call
+  // that ends one cycle may always start the next, so this counts their starts.
+  for root in 0..limits.root_count { twins.set_root(root, none) }
+  cycles = twins.heap.cycles_started
+  while twins.heap.cycles_started < cycles + 2 { _ = twins.allocate([], []) }
   for _ in 0..100 { expect twins.grow(edit rng, limits.live_limit) }
   twins.expect_same_objects()
+}
+
+// README.md's two cycles' worth of calls, by its formulas.
+fn most_refusals(limits: Limits) -> Int {
+  room = (limits.half_size - limits.live_limit) / 2 - limits.largest_object
+  top_rate = (2 * limits.live_limit + limits.root_count).ceil_div(room)
+  two_cycles = 2 * (limits.root_count + limits.half_size + limits.live_limit)
+  1 + two_cycles / (top_rate * limits.largest_object)
+}
+
+// This is the slowest way back. The heap is full of links, and the cycle has already copied the
+// head of the list that's dropped, so it goes on to copy the rest. Then the next finds a full limit
+// live.
+test "a full heap recovers within two cycles' worth of calls, whenever data is dropped" {
+  limits = Limits {
+    half_size: each(150, 240, 600),
+    live_limit: 60,
+    largest_object: 2,
+    root_count: 2,
+  }
+
+  var heap = CopyingHeap(limits)
+  for _ in 0..29 { heap.push_links(2) }
+  heap.set_root(1, heap.root(0))
+  while heap.report().most_copied < limits.half_size {
+    heap.push_links(2) catch :full { continue }
+  }
+
+  for _ in 0..each(0..=most_refusals(limits)) { expect heap.push_links(2) fails :full }
+
+  heap.set_root(0, none)
+  var refusals = 0
+  for _ in 0..2 * limits.half_size {
+    _ = heap.allocate([none], []) catch :full {
+      refusals += 1
+      continue
+    }
+  }
+
+  expect 0 < refusals <= most_refusals(limits)
 }
 
 // Allocates, or tries to, until a new cycle has started and ended.

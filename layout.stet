@@ -201,10 +201,12 @@ pub spec fn Layout.leads_to(self, link: Int, target: Int?, may_be_stale: Bool) -
     or (may_be_stale and place.from >= 0 and link == @from_half() + place.from)
 }
 
-// The copies fill the space below the gap, and with the new objects, all but the gap.
+// The copies fill the space below the gap, and with the new objects, all but the gap. What was live
+// fitted in a half.
 spec fn Layout.has_totals(self) -> Bool {
   @gap_start == @places.sum(place => place.size_if(place.from >= 0 and place.to >= 0))
     and @used() == @places.sum(place => place.size_if(place.to >= 0))
+    and @live_at_flip() <= @from.size
 }
 
 spec fn Place.size_if(self, is_counted: Bool) -> Int {

@@ -50,6 +50,11 @@ spec fn CopyingHeap.is_read_from(self, object: Ref, link: u32) -> Bool {
   @is_current(object) and link == @halves.to_half + object.position
 }
 
+internal spec fn CopyingHeap.limits(self) -> Limits { @pace.limits }
+
+// The steps of collecting that a refused call does.
+internal spec fn CopyingHeap.max_effort(self) -> Int { @pace.max_effort() }
+
 // No cycle has found more live data than was declared.
 spec fn CopyingHeap.is_within_limit(self) -> Bool { @most_copied() <= @pace.limits.live_limit }
 
@@ -114,6 +119,34 @@ internal spec fn CopyingHeap.most_to_copy(self) -> Int {
   max(@most_copied_earlier, @layout().live_at_flip())
 }
 
+// The steps of collecting that may have to come before allocations are safe from being refused.
+// It's 0 unless live data has been over the limit in the last two cycles.
+internal spec fn CopyingHeap.backlog(self) -> Int { @backlog_with(@halves.room()) }
+
+spec fn CopyingHeap.backlog_with(self, room: Int) -> Int {
+  limits = @pace.limits
+  next_cycle = limits.root_count + 2 * limits.live_limit
+  if not @halves.is_collecting() {
+    return if @is_on_schedule(room) { 0 } else { next_cycle }
+  }
+
+  live = @layout().live_at_flip()
+  this_cycle = @halves.unscanned() + 2 * (live - @halves.copied())
+
+  // A cycle that began over the limit may end with no room. Then the call that ends it is refused,
+  // however little it had to do, and it takes another cycle to find that data has been dropped.
+  if live > limits.live_limit { return this_cycle + @pace.max_effort() + next_cycle }
+  if @is_on_schedule(room) { 0 } else { this_cycle }
+}
+
+// An allocation that leaves live data within the limit doesn't add to the backlog, and one that's
+// refused as full takes a whole call's effort off it.
+spec fn CopyingHeap.is_recovering(self, newest: Ref?, is_full: Bool, earlier: CopyingHeap) -> Bool {
+  if @live_size(newest) <= @pace.limits.live_limit {
+    @backlog() <= earlier.backlog() - if is_full { @pace.max_effort() } else { 0 }
+  }
+}
+
 // These four say what each kind of call has done, given the heap as it was before.
 
 spec fn CopyingHeap.has_written(self, written: Model, earlier: CopyingHeap) -> Bool {
@@ -121,6 +154,7 @@ spec fn CopyingHeap.has_written(self, written: Model, earlier: CopyingHeap) -> B
     and @model() == written
     and @keeps_refs_of(earlier)
     and @most_to_copy() == earlier.most_to_copy()
+    and @backlog() <= earlier.backlog()
 }
 
 spec fn CopyingHeap.has_read(self, target: Int?, answer: Ref?, earlier: CopyingHeap) -> Bool {
@@ -141,13 +175,19 @@ spec fn CopyingHeap.has_added(
     and @is_valid(answer)
     and @id_of(answer) == earlier.model().objects.size
     and @most_to_copy() <= max(earlier.most_to_copy(), @live_size(answer))
+    and if earlier.is_sound() { @is_recovering(answer, false, earlier) }
 }
 
-spec fn CopyingHeap.has_refused(self, earlier: CopyingHeap) -> Bool {
+spec fn CopyingHeap.has_refused(self, refusal: Refusal, earlier: CopyingHeap) -> Bool {
+  if refusal is :too_large { return identical(self, earlier) }
+
   @is_intact()
     and @model() == earlier.model()
-    and (@generation > earlier.generation or @keeps_refs_of(earlier))
+    and @generation > earlier.generation
     and @most_to_copy() <= max(earlier.most_to_copy(), @live_size(none))
+    and if earlier.is_sound() {
+      earlier.backlog() > 0 and @is_recovering(none, true, earlier)
+    }
 }
 
 proof fn ref_has_shape(heap: CopyingHeap, object: Ref) {
@@ -186,4 +226,17 @@ proof fn refs_are_kept(earlier: CopyingHeap, later: CopyingHeap) {
   } by {
     layout.read_header(later.layout(), earlier.id_of(object), object.position)
   }
+}
+
+// The backlog is never more than a cycle over a whole half, one call, and a cycle at the limit.
+internal proof fn backlog_is_bounded(heap: CopyingHeap) {
+  spec limits = heap.limits()
+
+  require heap.is_sound(), heap.is_intact()
+
+  claim 0
+    <= heap.backlog()
+    <= heap.max_effort() + 2 * (limits.root_count + limits.half_size + limits.live_limit)
+
+  layout.copies_only_live(heap.layout())
 }
