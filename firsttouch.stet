@@ -129,6 +129,7 @@ pub fn CopyingHeap.new(limits: Limits) -> CopyingHeap fails BadLimits uses Rando
       and result.model() == Model.empty(limits.root_count)
       and result.most_to_copy() == 0
       and result.backlog() == 0
+      and result.longest() is none
   }
 
   CopyingHeap {
@@ -226,7 +227,9 @@ pub inline fn CopyingHeap.allocate_blank(edit self, link_count: Size, word_count
 // In all of the calls below, an index that's out of range or a Ref that has expired is a panic.
 
 pub inline fn CopyingHeap.root(edit self, index: Int) -> Ref? {
-  claim if (old self).is_intact() { @has_read((old self).model().roots[index], result, old self) }
+  claim if (old self).is_intact() {
+    @has_read((old self).model().roots[index], :root, result, old self)
+  }
 
   claim if result is some(target) { @is_read_from(target, @halves.roots[index]) }
   claim never allocates
@@ -258,7 +261,7 @@ pub inline fn CopyingHeap.link(edit self, object: Ref, index: Int) -> Ref? {
   spec is_proper = (old self).is_intact() and (old self).is_own(object)
 
   claim if is_proper {
-    @has_read((old self).model().object(id).links[index], result, old self)
+    @has_read((old self).model().object(id).links[index], :link, result, old self)
   }
 
   claim if result is some(target) { @is_read_from(target, @halves.to[object.link_slot(index)]) }
@@ -388,6 +391,8 @@ pub fn CopyingHeap.word_count(self, object: Ref) -> Int {
 
 pub fn CopyingHeap.report(self) -> Report {
   claim if @is_sound() and result.longest_call is some(call) { call.steps <= result.step_bound }
+  claim result.step_bound == (@pace.top_rate + 3) * @limits().largest_object
+  claim result.longest_call == @longest()
   claim if @is_intact() { result.most_copied <= @most_to_copy() } by {
     layout.copies_only_live(@layout())
   }
@@ -433,9 +438,14 @@ inline fn CopyingHeap.ref_to(self, position: u32) -> Ref {
 // Returns the new position of the object that a stale link leads to, and moves it if need be. This
 // is a function of its own so that the barrier is small enough to go in every caller's loop.
 simd fn CopyingHeap.bring_over(edit self, link: u32, kind: CallKind) -> u32 {
+  claim if (old self).is_sound() {
+    @has_recorded_read(kind, @halves.copied() - old @halves.copied(), old self)
+  }
+
   claim @layout().has_moved(link, result, (old self).layout())
   claim if (old self).is_sound() { @is_sound() }
-  claim if (old self).is_intact() and @layout().follows((old self).layout()) {
+  claim if (old self).is_intact()
+      and @layout().follows((old self).layout(), @halves.copied() - old @halves.copied()) {
     @backlog() <= (old self).backlog()
   }
 
@@ -451,7 +461,10 @@ simd fn CopyingHeap.bring_over(edit self, link: u32, kind: CallKind) -> u32 {
 // the call will have taken once it has filled them in.
 inline fn CopyingHeap.reserve(edit self, size: Int) -> Int {
   require size >= 1
-  claim if succeeds and (old self).is_sound() { @has_reserved(size, result) }
+  claim if succeeds and (old self).is_sound() {
+    @has_reserved(size, result) and @has_recorded(:allocate, result, old self)
+  }
+
   claim if succeeds and (old self).is_sound() and (old self).is_intact() {
     @backlog_with(@halves.room() - size) <= (old self).backlog()
   }
@@ -465,14 +478,17 @@ inline fn CopyingHeap.reserve(edit self, size: Int) -> Int {
 simd fn CopyingHeap.make_room(edit self, size: Int) -> Int {
   require size >= 1
   claim if succeeds {
-    @layout().follows((old self).layout())
+    @layout().follows((old self).layout(), result - size)
       and @generation == old @generation
       and @most_copied_earlier == old @most_copied_earlier
   }
 
   claim if (old self).is_intact() and fails refusal { @has_refused(refusal, old self) }
   claim @pace.limits == old @pace.limits
-  claim if succeeds and (old self).is_sound() { @has_reserved(size, result) }
+  claim if succeeds and (old self).is_sound() {
+    @has_reserved(size, result) and @has_recorded(:allocate, result, old self)
+  }
+
   claim if succeeds and (old self).is_sound() and (old self).is_intact() {
     @backlog_with(@halves.room() - size) <= (old self).backlog()
   }
@@ -522,6 +538,13 @@ inline fn CopyingHeap.publish(edit self, object: u32, shape: u32, steps: Int) ->
     @is_sound() and if is_proper { @is_recovering(result, false, old self) }
   }
 
+  claim if is_proper
+      and (old self).is_sound_with((old self).halves.room())
+      and (old self).can_publish(steps) {
+    @has_recorded(:allocate, steps + @steps_since(old self), old self)
+      and @steps_since(old self) >= 0
+  }
+
   proof if is_proper { layout.read_header(before, id, object) }
   var position = object
   if object < @flip_below { position = @start_cycle_with(object, steps) }
@@ -544,6 +567,7 @@ simd fn CopyingHeap.start_cycle_with(edit self, object: u32, steps: Int) -> u32 
   }
 
   claim if is_proper { @layout().live_at_flip() <= @model().live_size(id) }
+  claim if is_proper { @steps_since(old self) == @halves.copied() }
 
   link = @halves.link_to(object)
   @start_cycle(proof_only(object))
@@ -561,7 +585,7 @@ simd fn CopyingHeap.start_cycle_with(edit self, object: u32, steps: Int) -> u32 
 fn CopyingHeap.start_cycle(edit self, newest: ProofOnly<u32?>) {
   spec before = (old self).layout()
   claim @layout() == before.after_flip(before.target_at(newest))
-  claim if before.is_sound() { @is_intact() }
+  claim if before.is_sound() { @is_intact() and @steps_since(old self) == 0 }
   claim if before.is_sound() {
     @layout().live_at_flip() <= @model().live_size(before.target_at(newest))
       and @most_copied_earlier <= (old self).most_to_copy()

@@ -74,7 +74,9 @@ pub fn Halves.new(root_count: Position, half_size: Position, largest_object: Obj
     largest_object,
     roots: List.filled(root_count, null),
     gap_end: half_size,
-    ledger: proof_only(Ledger { model: Model.empty(root_count), places: [], owners: [] }),
+    ledger: proof_only(
+      Ledger { model: Model.empty(root_count), places: [], owners: [], earlier_steps: 0 }
+    ),
   }
 
   proof unfold halves.layout().is_sound()
@@ -132,6 +134,7 @@ pub inline fn Halves.note_object(edit self, before: ProofOnly<Layout>, object: P
     @layout().is_sound()
       and id == before.model.objects.size
       and @layout().live_at_flip() == before.live_at_flip()
+      and @layout().steps() == before.steps() + object.size()
   }
 
   @ledger = proof_only(before.after_allocation(object, @to).ledger())
@@ -177,7 +180,7 @@ pub inline fn Halves.move(edit self, link: u32) -> (u32, Size) {
   spec old_position = link - before.from_half()
 
   claim result.0 < @to.size and result.1 <= @largest_object
-  claim @layout().has_moved(link, result.0, before)
+  claim @layout().has_moved(link, result.0, before) and @gap_start == before.gap_start + result.1
 
   object = @position_of(link ^ half_bit)
   (position, copied) =
@@ -222,7 +225,7 @@ pub inline fn Halves.scan(edit self, effort: Size) -> Int {
   // No step is wasted, and nothing changes but the cycle's own progress.
   claim @progress() >= (old self).progress() + result
   claim @is_later_in_cycle_than(old self)
-  claim @layout().follows((old self).layout())
+  claim @layout().follows((old self).layout(), result)
 
   var left: Int = effort
   if @roots_left > 0 { left -= @scan_roots(effort) }
@@ -239,7 +242,7 @@ pub inline fn Halves.scan(edit self, effort: Size) -> Int {
   while left > 0 {
     invariant now == Layout { ..now, to, from, gap_start, next_link, links_end, next_object }
     invariant now == Layout { ..now, roots: @roots, roots_left: @roots_left, gap_end, to_half }
-    invariant now.follows(start)
+    invariant now.follows(start, effort - left)
 
     if next_link < links_end {
       object = to[next_link] ^ from_half
@@ -247,14 +250,14 @@ pub inline fn Halves.scan(edit self, effort: Size) -> Int {
         (position, copied) =
           moving.move(edit to, edit from, object, gap_start, gap_end, largest_object)
         link = position ^ to_half
-        proof layout.scan_stale_link(start, now, object, copied, link, to, from)
+        proof layout.scan_stale_link(start, effort - left, now, object, copied, link, to, from)
         spec now = now.after_move(object, copied, to, from).after_store(next_link, link)
         to[next_link] = link
         gap_start += copied
         left -= copied
       }
 
-      proof layout.scan_link(start, now)
+      proof layout.scan_link(start, effort - left, now)
       spec now = Layout { ..now, next_link: next_link + 1 }
       next_link += 1
     } else if next_object < gap_start {
@@ -264,7 +267,7 @@ pub inline fn Halves.scan(edit self, effort: Size) -> Int {
       next_link = next_object + 1
       links_end = next_link + header.link_count(first_word)
       next_object = object_end
-      proof layout.scan_header(start, now)
+      proof layout.scan_header(start, effort - left, now)
       spec now = now.after_header()
     } else {
       break
@@ -283,11 +286,11 @@ pub inline fn Halves.scan(edit self, effort: Size) -> Int {
 // The first part of a scan, which ends when it has taken `effort` steps or passed the last root.
 fn Halves.scan_roots(edit self, effort: Size) -> Size {
   spec start = (old self).layout()
-  claim @layout().follows(start)
+  claim @layout().follows(start, result)
 
   var steps = 0
   while steps < effort and @roots_left > 0 {
-    invariant @layout().follows(start)
+    invariant @layout().follows(start, steps)
 
     index = @roots.size - @roots_left
     if @is_in_from_space(@root(index)) {
@@ -331,6 +334,7 @@ pub spec fn Halves.layout(self) -> Layout {
     model: @ledger.model,
     places: @ledger.places,
     owners: @ledger.owners,
+    earlier_steps: @ledger.earlier_steps,
   }
 }
 

@@ -15,7 +15,7 @@ pub const nowhere = -1
 pub spec data Place { link_count: Int, word_count: Int, to: Int, from: Int }
 
 // What a proof remembers about the halves, beside what's in them. Layout explains the fields.
-pub spec data Ledger { model: Model, places: List<Place>, owners: List<Int> }
+pub spec data Ledger { model: Model, places: List<Place>, owners: List<Int>, earlier_steps: Int }
 
 // The fields of Halves, as values that a proof can take apart and put together.
 pub spec data Layout {
@@ -36,6 +36,9 @@ pub spec data Layout {
 
   // The id of the object that each copied word is part of.
   owners: List<Int>,
+
+  // The steps that were taken before the latest flip.
+  earlier_steps: Int,
 }
 
 pub spec fn Place.of_new(object: Object, position: Int) -> Place {
@@ -64,7 +67,7 @@ pub spec fn Layout.is_sound(self) -> Bool {
 }
 
 pub spec fn Layout.ledger(self) -> Ledger {
-  Ledger { model: @model, places: @places, owners: @owners }
+  Ledger { model: @model, places: @places, owners: @owners, earlier_steps: @earlier_steps }
 }
 
 pub spec fn Layout.has(self, id: Int) -> Bool { 0 <= id < @places.size }
@@ -220,6 +223,22 @@ pub spec fn Layout.live_at_flip(self) -> Int {
   @places.sum(place => place.size_if(place.from >= 0))
 }
 
+// The words that have ever been allocated, copied or scanned. It's worked out from where the
+// objects and the scan are, and not from the heap's own count. The scan skips an object's data.
+pub spec fn Layout.steps(self) -> Int {
+  scanned =
+    @roots.size - @roots_left + @next_object - (@links_end - @next_link) - @data_below(@next_object)
+  @earlier_steps + @used() + scanned
+}
+
+spec fn Layout.data_below(self, position: Int) -> Int {
+  @places.sum(place => place.data_below(position))
+}
+
+spec fn Place.data_below(self, position: Int) -> Int {
+  if 0 <= @to < position { @word_count } else { 0 }
+}
+
 // These two find the object that starts at a position.
 
 pub spec fn Layout.id_in_to(self, position: Int) -> Int {
@@ -255,11 +274,14 @@ pub spec fn Layout.keeps_places_of(self, earlier: Layout) -> Bool {
   }
 }
 
-// Nothing has happened since an earlier layout but collecting, which no program can notice.
-pub spec fn Layout.follows(self, earlier: Layout) -> Bool {
+// Nothing has happened since an earlier layout but this many steps of collecting.
+pub spec fn Layout.follows(self, earlier: Layout, steps: Int) -> Bool {
   @model == earlier.model
     and if earlier.is_sound() {
-      @is_sound() and @keeps_places_of(earlier) and @live_at_flip() == earlier.live_at_flip()
+      @is_sound()
+        and @keeps_places_of(earlier)
+        and @live_at_flip() == earlier.live_at_flip()
+        and @steps() == earlier.steps() + steps
     }
 }
 
@@ -267,7 +289,7 @@ pub spec fn Layout.follows(self, earlier: Layout) -> Bool {
 pub spec fn Layout.has_moved(self, link: Int, position: Int, earlier: Layout) -> Bool {
   old_position = link - earlier.from_half()
   if earlier.is_sound() and earlier.has_old(old_position) {
-    @follows(earlier)
+    @follows(earlier, @gap_start - earlier.gap_start)
       and @has_object_at(position)
       and @id_in_to(position) == earlier.id_in_from(old_position)
   }
@@ -336,6 +358,7 @@ pub spec fn Layout.after_flip(self, newest: Int?) -> Layout {
     model: @model,
     places: range_list(0, @places.size).map(id => @place_after_flip(newest, id)),
     owners: [],
+    earlier_steps: @steps(),
   }
 }
 

@@ -11,7 +11,7 @@ spec fn CopyingHeap.is_sound_with(self, room: Int) -> Bool {
   @halves.to.size == @pace.limits.half_size
     and @halves.roots.size == @pace.limits.root_count
     and @halves.largest_object == @pace.limits.largest_object
-    and @longest_call.steps <= @step_bound()
+    and 0 <= @longest_call.steps <= @step_bound()
     and @has_true_shortcuts()
     and room >= 0
     and (if @halves.is_collecting() { @halves.to.size - @halves.from_used < @pace.low_room })
@@ -30,6 +30,7 @@ spec fn CopyingHeap.has_reserved(self, size: Int, steps: Int) -> Bool {
 spec fn CopyingHeap.can_publish(self, steps: Int) -> Bool {
   (@halves.is_collecting() or @flip_below == @halves.gap_start + @pace.low_room)
     and steps + @pace.limits.largest_object <= @step_bound()
+    and steps <= @longest_call.steps
 }
 
 // An allocation that skips `make_room` would have got nothing else from it.
@@ -147,18 +148,63 @@ spec fn CopyingHeap.is_recovering(self, newest: Ref?, is_full: Bool, earlier: Co
   }
 }
 
-// These four say what each kind of call has done, given the heap as it was before.
+// The words that have been allocated, copied or scanned since an earlier time.
+internal spec fn CopyingHeap.steps_since(self, earlier: CopyingHeap) -> Int {
+  @layout().steps() - earlier.layout().steps()
+}
 
-spec fn CopyingHeap.has_written(self, written: Model, earlier: CopyingHeap) -> Bool {
+internal spec fn CopyingHeap.longest(self) -> Call? {
+  if @longest_call.steps > 0 { @longest_call } else { none }
+}
+
+// A call of this many steps is within the bound, and is the longest if no earlier one was as long.
+spec fn CopyingHeap.has_recorded(self, kind: CallKind, steps: Int, earlier: CopyingHeap) -> Bool {
+  steps <= @step_bound()
+    and if steps > earlier.longest_call.steps {
+      @longest_call.kind == kind and @longest_call.steps == steps
+    } else {
+      @longest_call == earlier.longest_call
+    }
+}
+
+// A read that copies an object takes one more step, to write its link. One that doesn't is no
+// longer than any allocation, and isn't recorded.
+spec fn CopyingHeap.has_recorded_read(
+  self,
+  kind: CallKind,
+  copied: Int,
+  earlier: CopyingHeap,
+) -> Bool {
+  @has_recorded(kind, if copied > 0 { 1 + copied } else { 0 }, earlier)
+}
+
+// A read or a write doesn't end any Ref, or set the collector back.
+spec fn CopyingHeap.is_in_same_cycle_as(self, earlier: CopyingHeap) -> Bool {
   @is_intact()
-    and @model() == written
     and @keeps_refs_of(earlier)
     and @most_to_copy() == earlier.most_to_copy()
     and @backlog() <= earlier.backlog()
 }
 
-spec fn CopyingHeap.has_read(self, target: Int?, answer: Ref?, earlier: CopyingHeap) -> Bool {
-  @has_written(earlier.model(), earlier)
+// These four say what each kind of call has done, given the heap as it was before.
+
+spec fn CopyingHeap.has_written(self, written: Model, earlier: CopyingHeap) -> Bool {
+  @is_in_same_cycle_as(earlier)
+    and @model() == written
+    and @steps_since(earlier) == 0
+    and @longest_call == earlier.longest_call
+}
+
+spec fn CopyingHeap.has_read(
+  self,
+  target: Int?,
+  kind: CallKind,
+  answer: Ref?,
+  earlier: CopyingHeap,
+) -> Bool {
+  @is_in_same_cycle_as(earlier)
+    and @model() == earlier.model()
+    and (if earlier.is_sound() { @has_recorded_read(kind, @steps_since(earlier), earlier) })
     and @target_of(answer) == target
     and if answer is some(object) { @is_valid(object) }
 }
@@ -175,7 +221,10 @@ spec fn CopyingHeap.has_added(
     and @is_valid(answer)
     and @id_of(answer) == earlier.model().objects.size
     and @most_to_copy() <= max(earlier.most_to_copy(), @live_size(answer))
-    and if earlier.is_sound() { @is_recovering(answer, false, earlier) }
+    and if earlier.is_sound() {
+      @is_recovering(answer, false, earlier)
+        and @has_recorded(:allocate, @steps_since(earlier), earlier)
+    }
 }
 
 spec fn CopyingHeap.has_refused(self, refusal: Refusal, earlier: CopyingHeap) -> Bool {
@@ -186,7 +235,9 @@ spec fn CopyingHeap.has_refused(self, refusal: Refusal, earlier: CopyingHeap) ->
     and @generation > earlier.generation
     and @most_to_copy() <= max(earlier.most_to_copy(), @live_size(none))
     and if earlier.is_sound() {
-      earlier.backlog() > 0 and @is_recovering(none, true, earlier)
+      earlier.backlog() > 0
+        and @is_recovering(none, true, earlier)
+        and @has_recorded(:allocate, @steps_since(earlier), earlier)
     }
 }
 

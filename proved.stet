@@ -23,8 +23,8 @@ pub fn room_never_runs_out(limits: Limits, requests: [Request]) -> ProofOnly<Boo
   proof firsttouch.backlog_is_bounded(heap)
   report = heap.report()
   proof_only(
-    report.most_copied <= tally.most_live.words
-      and if tally.most_live.words <= limits.live_limit { tally.refusals == 0 }
+    report.most_copied <= tally.most.live
+      and if tally.most.live <= limits.live_limit { tally.refusals == 0 }
   )
 }
 
@@ -40,10 +40,21 @@ pub fn heap_recovers(limits: Limits, earlier: [Request], later: [Request]) -> Pr
   proof firsttouch.backlog_is_bounded(heap)
   spec two_cycles = 2 * (limits.root_count + limits.half_size + limits.live_limit)
   proof_only(
-    if tally.most_live.words <= limits.live_limit {
+    if tally.most.live <= limits.live_limit {
       (tally.refusals - 1) * heap.max_effort() <= two_cycles
     }
   )
+}
+
+// The report has the steps of the longest call that a program has made, which is within the bound.
+pub fn longest_is_reported(limits: Limits, requests: [Request]) -> ProofOnly<Bool> {
+  claim if succeeds { result }
+
+  var heap = CopyingHeap(limits), given = List<Ref?>()
+  tally = run(edit heap, edit given, requests)
+  report = heap.report()
+  spec longest = max(0, tally.most.steps)
+  proof_only((report.longest_call?.steps else 0) == longest <= report.step_bound)
 }
 
 // Two Refs compare equal exactly when they lead to one object, however each was reached.
@@ -53,10 +64,11 @@ pub fn is_same_object(heap: CopyingHeap, a: Ref, b: Ref) -> Bool {
   a == b
 }
 
-spec data Amount { words: Int }
+// The allocations that were refused as full.
+data Tally { refusals: Size, most: ProofOnly<Peaks> }
 
-// The allocations that were refused as full, and the most that was live after any allocation.
-data Tally { refusals: Size, most_live: ProofOnly<Amount> }
+// The most words that were live after an allocation, and the most steps that a call took.
+spec data Peaks { live: Int = 0, steps: Int = 0 }
 
 // The claims on the calls ask for this much, and this shows that they always get it.
 spec fn is_in_order(heap: CopyingHeap, given: [Ref?]) -> Bool {
@@ -67,27 +79,32 @@ spec fn is_in_order(heap: CopyingHeap, given: [Ref?]) -> Bool {
 spec fn Tally.explains(self, before: CopyingHeap, after: CopyingHeap) -> Bool {
   after.limits() == before.limits()
     and after.max_effort() == before.max_effort()
-    and @most_live.words >= 0
-    and after.most_to_copy() <= max(before.most_to_copy(), @most_live.words)
-    and if @most_live.words <= before.limits().live_limit {
+    and @most.live >= 0
+    and longest_steps(after) == max(longest_steps(before), @most.steps)
+    and after.most_to_copy() <= max(before.most_to_copy(), @most.live)
+    and if @most.live <= before.limits().live_limit {
       after.backlog() + @refusals * before.max_effort() <= before.backlog()
         and if before.backlog() <= 0 { @refusals == 0 }
     }
 }
 
+spec fn longest_steps(heap: CopyingHeap) -> Int { heap.longest()?.steps else 0 }
+
 fn run(edit heap: CopyingHeap, edit given: List<Ref?>, requests: [Request]) -> Tally {
   proved require is_in_order(heap, given)
   claim is_in_order(heap, given) and result.explains(old heap, heap)
 
-  var tally = tally_of(0, proof_only(Amount { words: 0 }))
+  var tally = Tally { refusals: 0, most: proof_only(Peaks {}) }
   for request in requests {
     invariant is_in_order(heap, given) and tally.explains(old heap, heap)
 
-    next = make_call(edit heap, edit given, request)
-    tally = Tally {
-      refusals: tally.refusals + next.refusals,
-      most_live: proof_only(Amount { words: max(tally.most_live.words, next.most_live.words) }),
+    call = make_call(edit heap, edit given, request)
+    spec most = Peaks {
+      live: max(tally.most.live, call.most.live),
+      steps: max(tally.most.steps, call.most.steps),
     }
+
+    tally = Tally { refusals: tally.refusals + call.refusals, most: proof_only(most) }
   }
 
   tally
@@ -97,41 +114,38 @@ fn make_call(edit heap: CopyingHeap, edit given: List<Ref?>, request: Request) -
   proved require is_in_order(heap, given)
   claim is_in_order(heap, given) and result.explains(old heap, heap)
 
+  var answer: Ref? = none, is_full = false
   match request {
-    :allocate(links, words) => {
-      object = heap.allocate(links.map(at => given[at]), words) catch refusal {
-        return refused(heap, refusal)
-      }
-
-      given.push(object)
-      return tally_of(0, proof_only(Amount { words: max(0, heap.live_size(object)) }))
+    :allocate(links, words) => answer = heap.allocate(
+      links.map(at => given[at]),
+      words,
+    ) catch refusal {
+      is_full = refusal is :full
+      none
     }
-    :allocate_blank(link_count, word_count) => {
-      object = heap.allocate_blank(link_count, word_count) catch refusal {
-        return refused(heap, refusal)
-      }
-
-      given.push(object)
-      return tally_of(0, proof_only(Amount { words: max(0, heap.live_size(object)) }))
+    :allocate_blank(links, words) => answer = heap.allocate_blank(links, words) catch refusal {
+      is_full = refusal is :full
+      none
     }
-    :root(index) => given.push(heap.root(index))
-    :link(at, index) => if given[at] is some(object) { given.push(heap.link(object, index)) }
+    :root(index) => answer = heap.root(index)
+    :link(at, index) => answer = heap.link(ref_at(given, at), index)
     :set_root(index, target) => heap.set_root(index, given[target])
-    :set_link(at, index, target) => if given[at] is some(object) {
-      heap.set_link(object, index, given[target])
-    }
-    :set_word(at, index, value) => if given[at] is some(object) {
-      heap.set_word(object, index, value)
-    }
+    :set_link(at, index, target) => heap.set_link(ref_at(given, at), index, given[target])
+    :set_word(at, index, value) => heap.set_word(ref_at(given, at), index, value)
   }
 
-  tally_of(0, proof_only(Amount { words: 0 }))
+  given.push(answer)
+  spec steps = heap.steps_since(old heap)
+  spec most = if request is :allocate(_, _) | :allocate_blank(_, _) {
+    Peaks { live: max(0, heap.live_size(answer)), steps }
+  } else {
+    // A read that copies an object also writes its link.
+    Peaks { steps: if steps > 0 { steps + 1 } else { 0 } }
+  }
+
+  Tally { refusals: Int(is_full), most: proof_only(most) }
 }
 
-fn tally_of(refusals: Size, take most_live: ProofOnly<Amount>) -> Tally {
-  Tally { refusals, most_live }
-}
-
-fn refused(heap: CopyingHeap, refusal: firsttouch.Refusal) -> Tally {
-  tally_of(Int(refusal is :full), proof_only(Amount { words: max(0, heap.live_size(none)) }))
+fn ref_at(given: [Ref?], at: Int) -> Ref {
+  given[at] else panic("a request names a missing object")
 }

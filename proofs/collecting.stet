@@ -18,7 +18,7 @@ pub proof fn move_is_sound(
   )
 
   claim after.is_sound() and after.is_at(id, position) and after.keeps_places_of(before)
-  claim after.live_at_flip() == before.live_at_flip()
+  claim after.live_at_flip() == before.live_at_flip() and after.steps() == before.steps() + copied
 
   unfold before.is_sound()
   prove before.has_header(id)
@@ -110,12 +110,18 @@ pub proof fn pass_header_is_sound(before: Layout) {
     before.next_link == before.links_end,
     before.next_object < before.gap_start
 
-  claim after.is_sound()
+  claim after.is_sound() and after.steps() == before.steps() + 1
 
   unfold before.is_sound()
   id = before.owner(before.next_object)
   prove before.is_at(id, before.next_object)
   read_header(before, id, before.next_object)
+  sum_differs_at(
+    before.places,
+    id,
+    place => place.data_below(before.next_object),
+    place => place.data_below(after.next_object),
+  )
   prove after.is_in_order()
   prove after.has_places()
   if after.next_link < after.links_end { prove after.owner(after.next_link) == id }
@@ -130,7 +136,7 @@ pub proof fn flip_is_sound(before: Layout, newest: Int?) {
   require before.is_sound(), before.roots_left == 0, before.next_link == before.links_end
   require before.next_object == before.gap_start
 
-  claim after.is_sound()
+  claim after.is_sound() and after.steps() == before.steps()
   claim if newest is some(id) and before.place(id).to >= 0 {
     after.leads_to(before.link_to(newest), newest, true)
   }
@@ -161,6 +167,7 @@ pub proof fn flip_is_sound(before: Layout, newest: Int?) {
   prove after.has_roots()
   sum_bounds(after.places, place => place.size_if(place.from >= 0 and place.to >= 0), 0, 0)
   sum_bounds(after.places, place => place.size_if(place.to >= 0), 0, 0)
+  sum_bounds(after.places, place => place.data_below(0), 0, 0)
   flip_keeps_only_live(before, newest)
   prove after.has_totals()
   unfold after.is_sound()
@@ -197,6 +204,7 @@ pub proof fn copies_only_live(layout: Layout) {
 
 pub proof fn scan_stale_link(
   start: Layout,
+  steps: Int,
   now: Layout,
   object: Int,
   copied: Int,
@@ -207,11 +215,11 @@ pub proof fn scan_stale_link(
   spec position = link - now.to_half
   spec moved = now.after_move(object, copied, to, from)
 
-  require now.follows(start), now.next_link < now.links_end, 0 <= object < now.to.size
+  require now.follows(start, steps), now.next_link < now.links_end, 0 <= object < now.to.size
   require word_at(now.to, now.next_link) == now.from_half() + object
   require is_move(now.to, now.from, to, from, object, now.gap_start, now.gap_end, position, copied)
 
-  claim moved.after_store(now.next_link, link).follows(start)
+  claim moved.after_store(now.next_link, link).follows(start, steps + copied)
 
   if start.is_sound() {
     holder = now.owner(now.next_link)
@@ -226,17 +234,17 @@ pub proof fn scan_stale_link(
   }
 }
 
-pub proof fn scan_link(start: Layout, now: Layout) {
-  require now.follows(start), now.next_link < now.links_end
+pub proof fn scan_link(start: Layout, steps: Int, now: Layout) {
+  require now.follows(start, steps), now.next_link < now.links_end
   require not 0 <= word_at(now.to, now.next_link) - now.from_half() < now.to.size
-  claim Layout { ..now, next_link: now.next_link + 1 }.follows(start)
+  claim Layout { ..now, next_link: now.next_link + 1 }.follows(start, steps + 1)
 
   if start.is_sound() { pass_link_is_sound(now) }
 }
 
-pub proof fn scan_header(start: Layout, now: Layout) {
-  require now.follows(start), now.next_link == now.links_end, now.next_object < now.gap_start
-  claim now.after_header().follows(start)
+pub proof fn scan_header(start: Layout, steps: Int, now: Layout) {
+  require now.follows(start, steps), now.next_link == now.links_end, now.next_object < now.gap_start
+  claim now.after_header().follows(start, steps + 1)
 
   if start.is_sound() { pass_header_is_sound(now) }
 }

@@ -94,6 +94,7 @@ pub proof fn allocation_is_sound(before: Layout, object: Object, to: [u32]) {
 
   claim after.is_sound() and before.places.size == before.model.objects.size
   claim after.live_at_flip() == before.live_at_flip()
+    and after.steps() == before.steps() + object.size()
 
   unfold before.is_sound()
   prove after.is_in_order()
