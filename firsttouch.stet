@@ -6,7 +6,10 @@
 
 pub module
 
-part promises
+// The claims compare each call with model.stet's heap, whose objects never move. Their terms are in
+// promises.stet, and proved.stet has what they add up to for a whole program. A call is `proper` if
+// it and all earlier ones were only given this heap's own Refs, whether expired or not.
+part promises, proofs/calls
 
 import clock
 import ./halves { Halves, Position, null }
@@ -165,12 +168,7 @@ pub inline fn CopyingHeap.allocate(edit self, links: [Ref?], words: [u32]) -> Re
   steps = @reserve(1 + links.size + words.size)
   spec before = @layout()
   object = @halves.place(links.size, words.size)
-  spec placed = @halves.to
   for index, link in links {
-    invariant every at in 0..placed.size {
-      object < at <= object + index or @halves.to[at] == placed[at]
-    }
-
     invariant if is_proper {
       every k in 0..index {
         before.leads_to(@halves.to[object + 1 + k], contents.links[k], false)
@@ -184,7 +182,7 @@ pub inline fn CopyingHeap.allocate(edit self, links: [Ref?], words: [u32]) -> Re
   @halves.store_all(Int(object) + 1 + links.size, words)
   prove if is_proper { before.is_allocation(contents, @halves.to) }
   @halves.note_object(proof_only(before), proof_only(contents))
-  prove if (old self).is_sound() { @is_sound_with(@halves.room()) and @can_publish(steps) }
+  prove if (old self).is_sound() { @can_publish(steps, @halves.room()) }
   prove if (old self).is_sound() and is_proper { @backlog() <= (old self).backlog() }
   @publish(object, header.in_place(links.size, words.size), steps)
 }
@@ -216,8 +214,7 @@ pub inline fn CopyingHeap.allocate_blank(edit self, link_count: Size, word_count
   @halves.fill(Int(object) + 1 + link_count, word_count, 0)
   prove before.is_allocation(contents, @halves.to)
   @halves.note_object(proof_only(before), proof_only(contents))
-  prove if (old self).is_sound() { @is_sound_with(@halves.room()) and @can_publish(steps) }
-  prove if (old self).is_sound() and is_proper { @backlog() <= (old self).backlog() }
+  prove if (old self).is_sound() { @can_publish(steps, @halves.room()) }
   @publish(object, header.in_place(link_count, word_count), steps)
 }
 
@@ -227,75 +224,59 @@ pub inline fn CopyingHeap.allocate_blank(edit self, link_count: Size, word_count
 // In all of the calls below, an index that's out of range or a Ref that has expired is a panic.
 
 pub inline fn CopyingHeap.root(edit self, index: Int) -> Ref? {
-  claim if (old self).is_intact() {
-    @has_read((old self).model().roots[index], :root, result, old self)
-  }
+  spec is_proper = (old self).is_intact()
+  spec target = (old self).model().roots.get(index) else none
 
-  claim if result is some(target) { @is_read_from(target, @halves.roots[index]) }
+  claim if is_proper { @has_read(target, :root, result, old self) }
+  claim if result is some(found) { @is_read_from(found, @halves.roots[index]) }
   claim never allocates
   claim never frees
 
   link = @halves.root(index)
-  spec target = @model().roots.get(index) else none
-  spec was_intact = @is_intact()
-  proof if was_intact { layout.read_root(@layout(), index) }
-  proof if was_intact { layout.read_target(@layout(), link, target) }
-  if @halves.is_in_to_space(link) {
-    prove 0 <= link - @halves.to_half < @halves.to.size
-    return @ref_to(@halves.position_of(link))
+  proof if is_proper {
+    layout.read_root(@layout(), index)
+    layout.read_target(@layout(), link, target)
   }
+
+  if @halves.is_in_to_space(link) { return @ref_to(@halves.position_of(link)) }
 
   if link == null { return none }
   position = @bring_over(link, :root)
-  proof if was_intact {
-    layout.set_root_is_sound(@layout(), index, target, @halves.link_to(position))
-  }
-
-  @halves.set_root(index, @halves.link_to(position))
-  proof if was_intact { refs_are_kept(old self, self) }
+  new_link = @halves.link_to(position)
+  proof if is_proper { layout.set_root_is_sound(@layout(), index, target, new_link) }
+  @halves.set_root(index, new_link)
+  proof if is_proper { refs_are_kept(old self, self) }
   @ref_to(position)
 }
 
 pub inline fn CopyingHeap.link(edit self, object: Ref, index: Int) -> Ref? {
   spec id = (old self).id_of(object)
   spec is_proper = (old self).is_intact() and (old self).is_own(object)
+  spec target = (old self).model().object(id).links.get(index) else none
 
-  claim if is_proper {
-    @has_read((old self).model().object(id).links[index], :link, result, old self)
-  }
-
-  claim if result is some(target) { @is_read_from(target, @halves.to[object.link_slot(index)]) }
+  claim if is_proper { @has_read(target, :link, result, old self) }
+  claim if result is some(found) { @is_read_from(found, @halves.to[object.link_slot(index)]) }
   claim never allocates
   claim never frees
 
   slot = @unexpired(object).link_slot(index)
   link = @halves.to[slot]
-  spec target = @model().object(id).links.get(index) else none
   proof if is_proper {
     ref_has_shape(self, object)
     layout.read_link(@layout(), id, object.position, index)
     layout.read_target(@layout(), link, target)
   }
 
-  if @halves.is_in_to_space(link) {
-    prove 0 <= link - @halves.to_half < @halves.to.size
-    return @ref_to(@halves.position_of(link))
-  }
+  if @halves.is_in_to_space(link) { return @ref_to(@halves.position_of(link)) }
 
   if link == null { return none }
   position = @bring_over(link, :link)
+  new_link = @halves.link_to(position)
   proof if is_proper {
-    layout.set_link_is_sound(
-      @layout(),
-      id,
-      object.position,
-      index,
-      target,
-      @halves.link_to(position),
-    )
+    layout.set_link_is_sound(@layout(), id, index, target, new_link)
   }
 
-  @halves.store(slot, @halves.link_to(position))
+  @halves.store(slot, new_link)
   proof if is_proper { refs_are_kept(old self, self) }
   @ref_to(position)
 }
@@ -305,11 +286,7 @@ pub inline fn CopyingHeap.word(self, object: Ref, index: Int) -> u32 {
   claim if is_proper { result == @model().object(@id_of(object)).words[index] }
 
   slot = @unexpired(object).word_slot(index)
-  proof if is_proper {
-    ref_has_shape(self, object)
-    layout.read_word(@layout(), @id_of(object), object.position, index)
-  }
-
+  proof if is_proper { ref_has_shape(self, object) }
   @halves.to[slot]
 }
 
@@ -323,9 +300,7 @@ pub inline fn CopyingHeap.set_root(edit self, index: Int, target: Ref?) {
   @halves.set_root(index, link)
   @halves.note_write(proof_only(written))
   proof if is_proper {
-    link_is_fresh(before, before.layout(), target)
     layout.set_root_is_sound(before.layout(), index, before.target_of(target), link)
-    refs_are_kept(before, self)
   }
 }
 
@@ -340,17 +315,7 @@ pub inline fn CopyingHeap.set_link(edit self, object: Ref, index: Int, target: R
   @halves.store(slot, link)
   @halves.note_write(proof_only(written))
   proof if is_proper {
-    ref_has_shape(before, object)
-    link_is_fresh(before, before.layout(), target)
-    layout.set_link_is_sound(
-      before.layout(),
-      id,
-      object.position,
-      index,
-      before.target_of(target),
-      link,
-    )
-    refs_are_kept(before, self)
+    layout.set_link_is_sound(before.layout(), id, index, before.target_of(target), link)
   }
 }
 
@@ -365,26 +330,17 @@ pub inline fn CopyingHeap.set_word(edit self, object: Ref, index: Int, value: u3
   proof if is_proper {
     ref_has_shape(before, object)
     layout.set_word_is_sound(before.layout(), before.id_of(object), object.position, index, value)
-    refs_are_kept(before, self)
   }
 }
 
 pub fn CopyingHeap.link_count(self, object: Ref) -> Int {
-  claim if @is_intact() and @is_own(object) {
-    result == @model().object(@id_of(object)).links.size
-  } by {
-    ref_has_shape(self, object)
-  }
+  claim if @is_intact() and @is_own(object) { result == @model().object(@id_of(object)).links.size }
 
   header.link_count(@unexpired(object).shape)
 }
 
 pub fn CopyingHeap.word_count(self, object: Ref) -> Int {
-  claim if @is_intact() and @is_own(object) {
-    result == @model().object(@id_of(object)).words.size
-  } by {
-    ref_has_shape(self, object)
-  }
+  claim if @is_intact() and @is_own(object) { result == @model().object(@id_of(object)).words.size }
 
   header.word_count(@unexpired(object).shape)
 }
@@ -393,9 +349,7 @@ pub fn CopyingHeap.report(self) -> Report {
   claim if @is_sound() and result.longest_call is some(call) { call.steps <= result.step_bound }
   claim result.step_bound == (@pace.top_rate + 3) * @limits().largest_object
   claim result.longest_call == @longest()
-  claim if @is_intact() { result.most_copied <= @most_to_copy() } by {
-    layout.copies_only_live(@layout())
-  }
+  claim if @is_intact() { result.most_copied <= @most_to_copy() }
 
   Report {
     longest_call: if @longest_call.steps > 0 { @longest_call } else { none },
@@ -428,31 +382,26 @@ inline fn CopyingHeap.ref_to(self, position: u32) -> Ref {
   spec is_object = @is_intact() and @layout().has_object_at(position)
   claim if is_object { @is_valid(result) }
 
-  proof if is_object {
-    layout.read_header(@layout(), @layout().id_in_to(position), position)
-  }
-
   Ref { position, shape: @halves.to[position], generation: @generation }
 }
 
 // Returns the new position of the object that a stale link leads to, and moves it if need be. This
 // is a function of its own so that the barrier is small enough to go in every caller's loop.
 simd fn CopyingHeap.bring_over(edit self, link: u32, kind: CallKind) -> u32 {
-  claim if (old self).is_sound() {
-    @has_recorded_read(kind, @halves.copied() - old @halves.copied(), old self)
+  spec before = old self
+
+  claim @layout().has_moved(link, result, before.layout())
+  claim if before.is_sound() {
+    @is_sound() and @has_recorded_read(kind, @halves.copied() - before.halves.copied(), before)
   }
 
-  claim @layout().has_moved(link, result, (old self).layout())
-  claim if (old self).is_sound() { @is_sound() }
-  claim if (old self).is_intact()
-      and @layout().follows((old self).layout(), @halves.copied() - old @halves.copied()) {
-    @backlog() <= (old self).backlog()
+  claim if before.is_intact() and before.layout().has_old(link - before.layout().from_half()) {
+    @backlog() <= before.backlog()
   }
 
   if not @halves.is_collecting() { halves.corrupt() }
   proof if @is_intact() { layout.copies_only_live(@layout()) }
   (position, copied) = @halves.move(link)
-  proof if @is_intact() { layout.copies_only_live(@layout()) }
   if copied > 0 { @record(kind, 1 + copied) }
   position
 }
@@ -461,13 +410,7 @@ simd fn CopyingHeap.bring_over(edit self, link: u32, kind: CallKind) -> u32 {
 // the call will have taken once it has filled them in.
 inline fn CopyingHeap.reserve(edit self, size: Int) -> Int {
   require size >= 1
-  claim if succeeds and (old self).is_sound() {
-    @has_reserved(size, result) and @has_recorded(:allocate, result, old self)
-  }
-
-  claim if succeeds and (old self).is_sound() and (old self).is_intact() {
-    @backlog_with(@halves.room() - size) <= (old self).backlog()
-  }
+  claim if succeeds { @has_reserved(size, result, old self) }
 
   if size <= @quick_size { return size }
 
@@ -477,22 +420,8 @@ inline fn CopyingHeap.reserve(edit self, size: Int) -> Int {
 // Does an allocation's share of the cycle, and records the call.
 simd fn CopyingHeap.make_room(edit self, size: Int) -> Int {
   require size >= 1
-  claim if succeeds {
-    @layout().follows((old self).layout(), result - size)
-      and @generation == old @generation
-      and @most_copied_earlier == old @most_copied_earlier
-  }
-
+  claim if succeeds { @has_reserved(size, result, old self) }
   claim if (old self).is_intact() and fails refusal { @has_refused(refusal, old self) }
-  claim @pace.limits == old @pace.limits
-  claim if succeeds and (old self).is_sound() {
-    @has_reserved(size, result) and @has_recorded(:allocate, result, old self)
-  }
-
-  claim if succeeds and (old self).is_sound() and (old self).is_intact() {
-    @backlog_with(@halves.room() - size) <= (old self).backlog()
-  }
-
   claim if fails and (old self).is_sound() {
     @is_sound() and (size > @pace.limits.largest_object or not @is_within_limit())
   }
@@ -526,22 +455,21 @@ inline fn CopyingHeap.publish(edit self, object: u32, shape: u32, steps: Int) ->
   spec id = before.places.size - 1
   spec is_proper =
     before.is_sound() and before.is_at(id, object) and shape == before.place(id).header()
+  spec is_reserved =
+    (old self).can_publish(steps, (old self).halves.room()) and object == before.gap_end
+
   claim @model() == before.model and @generation == old @generation + 1
-  claim if is_proper { @is_intact() and @is_valid(result) and @id_of(result) == id }
+  claim if is_reserved { @is_sound() }
   claim if is_proper {
-    @most_to_copy() <= max((old self).most_to_copy(), @live_size(result))
+    @is_intact()
+      and @is_valid(result)
+      and @id_of(result) == id
+      and @most_to_copy() <= max((old self).most_to_copy(), @live_size(result))
   }
 
-  claim if (old self).is_sound_with((old self).halves.room())
-      and (old self).can_publish(steps)
-      and object == before.gap_end {
-    @is_sound() and if is_proper { @is_recovering(result, false, old self) }
-  }
-
-  claim if is_proper
-      and (old self).is_sound_with((old self).halves.room())
-      and (old self).can_publish(steps) {
-    @has_recorded(:allocate, steps + @steps_since(old self), old self)
+  claim if is_proper and is_reserved {
+    @is_recovering(result, false, old self)
+      and @has_recorded(:allocate, steps + @steps_since(old self), old self)
       and @steps_since(old self) >= 0
   }
 
@@ -561,19 +489,18 @@ simd fn CopyingHeap.start_cycle_with(edit self, object: u32, steps: Int) -> u32 
   spec id = before.id_in_to(object)
   spec is_proper = before.is_sound() and before.is_at(id, object)
   claim @model() == before.model
-  claim if is_proper { @is_intact() and @layout().is_at(id, result) }
   claim if is_proper {
-    @most_to_copy() <= max((old self).most_to_copy(), @model().live_size(id))
+    @is_intact()
+      and @layout().is_at(id, result)
+      and @most_copied_earlier <= (old self).most_to_copy()
+      and @layout().live_at_flip() <= @model().live_size(id)
+      and @steps_since(old self) == @halves.copied()
   }
-
-  claim if is_proper { @layout().live_at_flip() <= @model().live_size(id) }
-  claim if is_proper { @steps_since(old self) == @halves.copied() }
 
   link = @halves.link_to(object)
   @start_cycle(proof_only(object))
   proof if is_proper {
     layout.read_header(before, id, object)
-    layout.flip_is_sound(before, id)
     layout.read_target(@layout(), link, id)
   }
 

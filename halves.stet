@@ -68,7 +68,7 @@ pub fn Halves.new(root_count: Position, half_size: Position, largest_object: Obj
   claim result.layout().is_sound() and result.ledger.places.size == 0
   claim result.ledger.model == Model.empty(root_count)
 
-  halves = Halves {
+  Halves {
     to: List.filled(half_size, unused),
     from: List.filled(half_size, unused),
     largest_object,
@@ -78,9 +78,6 @@ pub fn Halves.new(root_count: Position, half_size: Position, largest_object: Obj
       Ledger { model: Model.empty(root_count), places: [], owners: [], earlier_steps: 0 }
     ),
   }
-
-  proof unfold halves.layout().is_sound()
-  halves
 }
 
 pub fn Halves.gap(self) -> Int { @gap_end - @gap_start }
@@ -127,12 +124,11 @@ pub inline fn Halves.note_write(edit self, model: ProofOnly<Model>) {
 }
 
 pub inline fn Halves.note_object(edit self, before: ProofOnly<Layout>, object: ProofOnly<Object>) {
-  spec id = before.places.size
   proved require @layout() == Layout { ..before, to: @to, gap_end: before.gap_end - object.size() }
   claim @layout() == before.after_allocation(object, @to)
   claim if before.is_sound() and before.is_allocation(object, @to) {
     @layout().is_sound()
-      and id == before.model.objects.size
+      and before.places.size == before.model.objects.size
       and @layout().live_at_flip() == before.live_at_flip()
       and @layout().steps() == before.steps() + object.size()
   }
@@ -169,7 +165,11 @@ pub inline fn Halves.position_of(self, link: u32) -> u32 {
   link ^ @to_half
 }
 
-pub inline fn Halves.is_in_to_space(self, link: u32) -> Bool { @position_of(link) < @to.size }
+pub inline fn Halves.is_in_to_space(self, link: u32) -> Bool {
+  claim result == (0 <= link - @to_half < @to.size)
+
+  @position_of(link) < @to.size
+}
 
 pub fn Halves.is_in_from_space(self, link: u32) -> Bool { @is_in_to_space(link ^ half_bit) }
 
@@ -189,10 +189,8 @@ pub inline fn Halves.move(edit self, link: u32) -> (u32, Size) {
   spec after = before.after_move(object, copied, @to, @from)
   @ledger = proof_only(after.ledger())
   proof if before.is_sound() and before.has_old(old_position) {
-    layout.old_position_fits(before, old_position)
     prove object == old_position
     layout.move_is_sound(before, object, position, copied, @to, @from)
-    prove @layout() == after
     layout.read_header(after, before.id_in_from(object), position)
   }
 
@@ -279,7 +277,6 @@ pub inline fn Halves.scan(edit self, effort: Size) -> Int {
   (@next_link, @links_end, @next_object, @gap_start) =
     (next_link, links_end, next_object, gap_start)
   @ledger = proof_only(now.ledger())
-  prove @layout() == now
   effort - left
 }
 

@@ -78,10 +78,6 @@ spec fn Model.reaches(self, newest: Int?, id: Int, distance: Int) -> Bool {
 pub proof fn start_is_live(model: Model, newest: Int?, id: Int) {
   require newest == id or model.roots.has(id)
   claim model.is_live(newest, id)
-
-  unfold model.is_live(newest, id)
-  distance = Distance { links: 0 }
-  prove model.reaches(newest, id, distance.links)
 }
 
 pub proof fn link_is_live(model: Model, newest: Int?, holder: Int, id: Int) {
@@ -104,7 +100,6 @@ pub proof fn nothing_else_is_live(model: Model, newest: Int?, kept: [Int], id: I
   require model.is_closed(newest, kept), model.is_live(newest, id)
   claim kept.has(id)
 
-  unfold model.is_live(newest, id)
   prove every distance: Distance {
     if model.reaches(newest, id, distance.links) { kept.has(id) }
   } by {

@@ -1,7 +1,7 @@
 // The terms that firsttouch.stet's claims are written in. None of this is compiled.
 part of firsttouch
 
-// This holds of a new heap, and after every call.
+// The collector is keeping its pace. This holds of a new heap, and after every call.
 internal spec fn CopyingHeap.is_sound(self) -> Bool {
   @is_sound_with(@halves.room()) and (@halves.is_collecting() or @halves.room() >= @pace.low_room)
 }
@@ -16,21 +16,6 @@ spec fn CopyingHeap.is_sound_with(self, room: Int) -> Bool {
     and room >= 0
     and (if @halves.is_collecting() { @halves.to.size - @halves.from_used < @pace.low_room })
     and if @is_within_limit() { @is_on_schedule(room) }
-}
-
-// There's room for an object of this size, and its allocation will have taken `steps` by then.
-spec fn CopyingHeap.has_reserved(self, size: Int, steps: Int) -> Bool {
-  size <= @pace.limits.largest_object
-    and @is_sound_with(@halves.room() - size)
-    and @can_publish(steps)
-}
-
-// An allocation that leaves less than `low_room` will start a cycle, and has steps to spare for
-// that.
-spec fn CopyingHeap.can_publish(self, steps: Int) -> Bool {
-  (@halves.is_collecting() or @flip_below == @halves.gap_start + @pace.low_room)
-    and steps + @pace.limits.largest_object <= @step_bound()
-    and steps <= @longest_call.steps
 }
 
 // An allocation that skips `make_room` would have got nothing else from it.
@@ -93,7 +78,7 @@ internal spec fn CopyingHeap.is_valid(self, object: Ref) -> Bool {
     and object.shape == @layout().place(@id_of(object)).header()
 }
 
-// This is true of every Ref that the heap has ever given out, and of none.
+// A link is none, has expired or is valid. So is every Ref that this heap has ever given out.
 internal spec fn CopyingHeap.is_own(self, link: Ref?) -> Bool {
   if link is some(object) { object.generation < @generation or @is_valid(object) }
 }
@@ -241,44 +226,6 @@ spec fn CopyingHeap.has_refused(self, refusal: Refusal, earlier: CopyingHeap) ->
     }
 }
 
-proof fn ref_has_shape(heap: CopyingHeap, object: Ref) {
-  spec contents = heap.model().object(heap.id_of(object))
-
-  require heap.is_intact(), heap.is_valid(object)
-
-  claim header.link_count(object.shape) == contents.links.size
-  claim header.word_count(object.shape) == contents.words.size
-
-  layout.read_header(heap.layout(), heap.id_of(object), object.position)
-}
-
-proof fn link_is_fresh(heap: CopyingHeap, later: Layout, link: Ref?) {
-  require heap.is_intact(), later.is_sound(), later.keeps_places_of(heap.layout())
-  require if link is some(object) { heap.is_valid(object) }
-  claim if link is some(object) {
-    later.leads_to(later.to_half + object.position, heap.id_of(object), false)
-      and object.position < later.to.size
-  }
-
-  if link is some(object) {
-    layout.read_header(later, heap.id_of(object), object.position)
-  }
-}
-
-proof fn refs_are_kept(earlier: CopyingHeap, later: CopyingHeap) {
-  require later.is_intact(), later.generation == earlier.generation
-  require later.layout().keeps_places_of(earlier.layout())
-  claim later.keeps_refs_of(earlier)
-
-  prove every object: Ref {
-    if earlier.is_valid(object) {
-      later.is_valid(object) and later.id_of(object) == earlier.id_of(object)
-    }
-  } by {
-    layout.read_header(later.layout(), earlier.id_of(object), object.position)
-  }
-}
-
 // The backlog is never more than a cycle over a whole half, one call, and a cycle at the limit.
 internal proof fn backlog_is_bounded(heap: CopyingHeap) {
   spec limits = heap.limits()
@@ -288,6 +235,4 @@ internal proof fn backlog_is_bounded(heap: CopyingHeap) {
   claim 0
     <= heap.backlog()
     <= heap.max_effort() + 2 * (limits.root_count + limits.half_size + limits.live_limit)
-
-  layout.copies_only_live(heap.layout())
 }

@@ -20,7 +20,6 @@ pub fn room_never_runs_out(limits: Limits, requests: [Request]) -> ProofOnly<Boo
 
   var heap = CopyingHeap(limits), given = List<Ref?>()
   tally = run(edit heap, edit given, requests)
-  proof firsttouch.backlog_is_bounded(heap)
   report = heap.report()
   proof_only(
     report.most_copied <= tally.most.live
@@ -35,9 +34,10 @@ pub fn heap_recovers(limits: Limits, earlier: [Request], later: [Request]) -> Pr
 
   var heap = CopyingHeap(limits), given = List<Ref?>()
   _ = run(edit heap, edit given, earlier)
+
+  // Each refusal takes a call's effort off the backlog, which starts within this bound.
   proof firsttouch.backlog_is_bounded(heap)
   tally = run(edit heap, edit given, later)
-  proof firsttouch.backlog_is_bounded(heap)
   spec two_cycles = 2 * (limits.root_count + limits.half_size + limits.live_limit)
   proof_only(
     if tally.most.live <= limits.live_limit {
@@ -96,6 +96,7 @@ fn run(edit heap: CopyingHeap, edit given: List<Ref?>, requests: [Request]) -> T
 
   var tally = Tally { refusals: 0, most: proof_only(Peaks {}) }
   for request in requests {
+    // Each call leaves the heap, and all the Refs so far, as the next one needs them.
     invariant is_in_order(heap, given) and tally.explains(old heap, heap)
 
     call = make_call(edit heap, edit given, request)

@@ -46,12 +46,10 @@ proof fn copy_is_sound(before: Layout, object: Int, copied: Int, to: [u32], from
   unfold before.is_sound()
   prove after.is_in_order()
   prove after.has_places()
-  prove after.has_owners()
   prove after.has_headers()
   prove after.has_words()
   prove after.has_links()
   prove after.has_roots()
-  prove after.has_totals()
   unfold after.is_sound()
 }
 
@@ -64,8 +62,6 @@ pub proof fn read_next_link(layout: Layout) {
 
   claim layout.is_at(id, position)
   claim 0 <= layout.next_link - position - 1 < layout.model.object(id).links.size
-
-  unfold layout.is_sound()
 }
 
 // The scan can pass a link or a root once it isn't stale.
@@ -79,14 +75,9 @@ pub proof fn pass_link_is_sound(before: Layout) {
 
   claim after.is_sound()
 
-  unfold before.is_sound()
   if after.next_link < after.links_end {
     prove after.owner(after.next_link) == before.owner(before.next_link)
   }
-
-  prove after.has_owners()
-  prove after.has_links()
-  unfold after.is_sound()
 }
 
 pub proof fn pass_root_is_sound(before: Layout) {
@@ -99,8 +90,6 @@ pub proof fn pass_root_is_sound(before: Layout) {
   claim after.is_sound()
 
   unfold before.is_sound()
-  prove after.has_roots()
-  unfold after.is_sound()
 }
 
 pub proof fn pass_header_is_sound(before: Layout) {
@@ -141,18 +130,14 @@ pub proof fn flip_is_sound(before: Layout, newest: Int?) {
     after.leads_to(before.link_to(newest), newest, true)
   }
 
-  unfold before.is_sound()
   prove every id in 0..after.places.size { after.places[id] == before.place_after_flip(newest, id) }
   if newest is some(id) { model.start_is_live(before.model, newest, id) }
   prove every root in before.model.roots {
     if root is some(id) { before.model.is_live(newest, id) }
-  } by {
-    model.start_is_live(before.model, newest, root else 0)
   }
 
   prove after.is_in_order()
   prove after.has_places()
-  prove after.has_owners()
   prove after.has_headers()
   prove after.has_words()
   prove every id in 0..after.places.size {
@@ -167,10 +152,7 @@ pub proof fn flip_is_sound(before: Layout, newest: Int?) {
   prove after.has_roots()
   sum_bounds(after.places, place => place.size_if(place.from >= 0 and place.to >= 0), 0, 0)
   sum_bounds(after.places, place => place.size_if(place.to >= 0), 0, 0)
-  sum_bounds(after.places, place => place.data_below(0), 0, 0)
   flip_keeps_only_live(before, newest)
-  prove after.has_totals()
-  unfold after.is_sound()
 }
 
 // A cycle's places add up to no more than what's live in the model, or than the old half held.
@@ -195,9 +177,6 @@ pub proof fn copies_only_live(layout: Layout) {
   require layout.is_sound()
   claim layout.gap_start <= layout.live_at_flip() <= layout.to.size
   claim layout.links_end <= layout.next_object and layout.roots_left <= layout.roots.size
-
-  unfold layout.is_sound()
-  prove every id, place in layout.places { layout.fits(place, layout.model.object(id)) }
 }
 
 // These three are the branches of the scan's loop.
@@ -230,7 +209,7 @@ pub proof fn scan_stale_link(
     read_link(now, holder, at, index)
     read_target(now, word_at(now.to, now.next_link), target)
     move_is_sound(now, object, position, copied, to, from)
-    set_link_is_sound(moved, holder, at, index, target, link)
+    set_link_is_sound(moved, holder, index, target, link)
   }
 }
 

@@ -12,20 +12,6 @@ pub proof fn read_header(layout: Layout, id: Int, position: Int) {
   claim position + place.size() <= layout.gap_start or position >= layout.gap_end
   claim place.link_count == object.links.size == header.link_count(word_at(layout.to, position))
   claim place.word_count == object.words.size == header.word_count(word_at(layout.to, position))
-
-  unfold layout.is_sound()
-  prove layout.has_header(id)
-}
-
-pub proof fn read_word(layout: Layout, id: Int, position: Int, index: Int) {
-  spec object = layout.model.object(id)
-
-  require layout.is_sound(), layout.is_at(id, position), 0 <= index < object.words.size
-
-  claim word_at(layout.to, position + 1 + object.links.size + index) == object.words[index]
-
-  unfold layout.is_sound()
-  prove layout.has_word(id, index)
 }
 
 pub proof fn read_link(layout: Layout, id: Int, position: Int, index: Int) {
@@ -34,17 +20,12 @@ pub proof fn read_link(layout: Layout, id: Int, position: Int, index: Int) {
   require layout.is_sound(), layout.is_at(id, position), 0 <= index < links.size
 
   claim layout.leads_to(word_at(layout.to, position + 1 + index), links[index], true)
-
-  unfold layout.is_sound()
-  prove layout.has_link(id, index)
 }
 
 pub proof fn read_root(layout: Layout, index: Int) {
   require layout.is_sound(), 0 <= index < layout.roots.size
   claim layout.roots.size == layout.model.roots.size
   claim layout.leads_to(layout.roots[index], layout.model.roots[index], true)
-
-  unfold layout.is_sound()
 }
 
 // The barrier's tests tell the three kinds of link apart.
@@ -59,13 +40,6 @@ pub proof fn read_target(layout: Layout, link: Int, target: Int?) {
   } else {
     target is none
   }
-
-  unfold layout.is_sound()
-}
-
-pub proof fn old_position_fits(layout: Layout, position: Int) {
-  require layout.is_sound(), layout.has_old(position)
-  claim position < layout.from.size
 
   unfold layout.is_sound()
 }

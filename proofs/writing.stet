@@ -21,14 +21,8 @@ pub proof fn set_word_is_sound(before: Layout, id: Int, position: Int, index: In
   unfold after.is_sound()
 }
 
-pub proof fn set_link_is_sound(
-  before: Layout,
-  id: Int,
-  position: Int,
-  index: Int,
-  target: Int?,
-  link: u32,
-) {
+pub proof fn set_link_is_sound(before: Layout, id: Int, index: Int, target: Int?, link: u32) {
+  spec position = before.place(id).to
   spec stored = before.after_store(position + 1 + index, link)
   spec after = Layout { ..stored, model: before.model.with_link(id, index, target) }
 
@@ -64,8 +58,6 @@ pub proof fn set_root_is_sound(before: Layout, index: Int, target: Int?, link: u
   claim if before.model.roots.get(index) is some(root) and root == target { stored.is_sound() }
 
   unfold before.is_sound()
-  prove after.has_roots()
-  unfold after.is_sound()
   if before.model.roots.get(index) is some(root) and root == target {
     prove after.model == before.model
   }

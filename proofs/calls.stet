@@ -1,0 +1,57 @@
+// What holds partway through the heap's calls.
+part of firsttouch
+
+// There's room for an object of this size, and its allocation will have taken `steps` once it's
+// been stored.
+spec fn CopyingHeap.has_reserved(self, size: Int, steps: Int, earlier: CopyingHeap) -> Bool {
+  room = @halves.room() - size
+  @layout().follows(earlier.layout(), steps - size)
+    and @generation == earlier.generation
+    and @most_copied_earlier == earlier.most_copied_earlier
+    and if earlier.is_sound() {
+      size <= @pace.limits.largest_object
+        and @can_publish(steps, room)
+        and @has_recorded(:allocate, steps, earlier)
+        and if earlier.is_intact() { @backlog_with(room) <= earlier.backlog() }
+    }
+}
+
+// An allocation that leaves less than `low_room` will start a cycle, and has steps to spare for it.
+spec fn CopyingHeap.can_publish(self, steps: Int, room: Int) -> Bool {
+  @is_sound_with(room)
+    and (@halves.is_collecting() or @flip_below == @halves.gap_start + @pace.low_room)
+    and steps + @pace.limits.largest_object <= @step_bound()
+    and steps <= @longest_call.steps
+}
+
+proof fn ref_has_shape(heap: CopyingHeap, object: Ref) {
+  spec contents = heap.model().object(heap.id_of(object))
+
+  require heap.is_intact(), heap.is_valid(object)
+
+  claim header.link_count(object.shape) == contents.links.size
+  claim header.word_count(object.shape) == contents.words.size
+}
+
+proof fn link_is_fresh(heap: CopyingHeap, later: Layout, link: Ref?) {
+  require heap.is_intact(), later.is_sound(), later.keeps_places_of(heap.layout())
+  require if link is some(object) { heap.is_valid(object) }
+  claim if link is some(object) {
+    later.leads_to(later.to_half + object.position, heap.id_of(object), false)
+      and object.position < later.to.size
+  }
+}
+
+proof fn refs_are_kept(earlier: CopyingHeap, later: CopyingHeap) {
+  require later.is_intact(), later.generation == earlier.generation
+  require later.layout().keeps_places_of(earlier.layout())
+  claim later.keeps_refs_of(earlier)
+
+  prove every object: Ref {
+    if earlier.is_valid(object) {
+      later.is_valid(object) and later.id_of(object) == earlier.id_of(object)
+    }
+  } by {
+    layout.read_header(later.layout(), earlier.id_of(object), object.position)
+  }
+}
