@@ -284,6 +284,8 @@ pub inline fn CopyingHeap.link(edit self, object: Ref, index: Int) -> Ref? {
 pub inline fn CopyingHeap.word(self, object: Ref, index: Int) -> u32 {
   spec is_proper = @is_intact() and @is_own(object)
   claim if is_proper { result == @model().object(@id_of(object)).words[index] }
+  claim never allocates
+  claim never frees
 
   slot = @unexpired(object).word_slot(index)
   proof if is_proper { ref_has_shape(self, object) }
@@ -295,6 +297,8 @@ pub inline fn CopyingHeap.set_root(edit self, index: Int, target: Ref?) {
   spec written = before.model().with_root(index, before.target_of(target))
   spec is_proper = before.is_intact() and before.is_own(target)
   claim if is_proper { @has_written(written, before) }
+  claim never allocates
+  claim never frees
 
   link = @link_to(target)
   @halves.set_root(index, link)
@@ -310,6 +314,8 @@ pub inline fn CopyingHeap.set_link(edit self, object: Ref, index: Int, target: R
   spec written = before.model().with_link(id, index, before.target_of(target))
   spec is_proper = before.is_intact() and before.is_own(object) and before.is_own(target)
   claim if is_proper { @has_written(written, before) }
+  claim never allocates
+  claim never frees
 
   (slot, link) = (@unexpired(object).link_slot(index), @link_to(target))
   @halves.store(slot, link)
@@ -324,6 +330,8 @@ pub inline fn CopyingHeap.set_word(edit self, object: Ref, index: Int, value: u3
   spec written = before.model().with_word(before.id_of(object), index, value)
   spec is_proper = before.is_intact() and before.is_own(object)
   claim if is_proper { @has_written(written, before) }
+  claim never allocates
+  claim never frees
 
   @halves.store(@unexpired(object).word_slot(index), value)
   @halves.note_write(proof_only(written))
@@ -335,12 +343,16 @@ pub inline fn CopyingHeap.set_word(edit self, object: Ref, index: Int, value: u3
 
 pub fn CopyingHeap.link_count(self, object: Ref) -> Int {
   claim if @is_intact() and @is_own(object) { result == @model().object(@id_of(object)).links.size }
+  claim never allocates
+  claim never frees
 
   header.link_count(@unexpired(object).shape)
 }
 
 pub fn CopyingHeap.word_count(self, object: Ref) -> Int {
   claim if @is_intact() and @is_own(object) { result == @model().object(@id_of(object)).words.size }
+  claim never allocates
+  claim never frees
 
   header.word_count(@unexpired(object).shape)
 }
@@ -350,6 +362,8 @@ pub fn CopyingHeap.report(self) -> Report {
   claim result.step_bound == (@pace.top_rate + 3) * @limits().largest_object
   claim result.longest_call == @longest()
   claim if @is_intact() { result.most_copied <= @most_to_copy() }
+  claim never allocates
+  claim never frees
 
   Report {
     longest_call: if @longest_call.steps > 0 { @longest_call } else { none },

@@ -39,7 +39,8 @@ pub inline fn move(
   (u32(gap_start), size)
 }
 
-// What a move does to the two halves. It may leave anything in the rest of the gap.
+// What a move does to the two halves. It may leave anything in the gap's first 32 words, which is
+// the only work that isn't counted in steps.
 pub spec fn is_move(
   old_to: [u32],
   old_from: [u32],
@@ -64,7 +65,9 @@ pub spec fn is_move(
     and 0 <= gap_start <= gap_end - copied
     and gap_end <= to.size == old_to.size
     and object + copied <= from.size == old_from.size
-    and (every at in 0..to.size { gap_start <= at < gap_end or to[at] == old_to[at] })
+    and (every at in 0..to.size {
+      gap_start <= at < min(gap_start + max(copied, 32), gap_end) or to[at] == old_to[at]
+    })
     and (every at in gap_start..gap_start + copied { to[at] == old_from[at - gap_start + object] })
     and every at in 0..from.size {
       from[at] == if at == object { header.moved_bit + position } else { old_from[at] }
