@@ -596,3 +596,12 @@ test "a heap with no roots keeps just its newest object" {
     expect heap.word(object, 0) == n
   }
 }
+
+test "a heap that declared no roots and no live data still recovers" {
+  limits = Limits { half_size: 8, live_limit: 0, largest_object: 2, root_count: 0 }
+  var heap = CopyingHeap(limits), in_a_row = 0
+  for _ in 0..100 {
+    in_a_row = if heap.allocate([], [7]) succeeds { 0 } else { in_a_row + 1 }
+    expect in_a_row < 10
+  }
+}

@@ -48,7 +48,7 @@ pub type Pace {
   rate: Rate = 0,
 }
   claim @limits.live_limit + 2 * @low_room <= @limits.half_size
-  claim @rate <= @top_rate
+  claim @rate <= @top_rate and @top_rate >= 1
   claim @low_room > @limits.largest_object
   claim @is_on_time(
     work_left: @limits.root_count + 2 * @limits.live_limit,
@@ -64,7 +64,7 @@ pub fn Pace.new(limits: Limits) -> Pace fails BadLimits {
   // The top rate is no higher than it has to be.
   claim if succeeds {
     (result.top_rate - 1) * ((limits.half_size - limits.live_limit) / 2 - limits.largest_object)
-      < limits.root_count + 2 * limits.live_limit
+      < max(1, limits.root_count + 2 * limits.live_limit)
   }
 
   // The allocation that starts a cycle can be of the largest size, and has to leave a word of room.
@@ -73,7 +73,10 @@ pub fn Pace.new(limits: Limits) -> Pace fails BadLimits {
   if halves.total_size(limits.root_count, limits.half_size) > max_address { fail :too_much_memory }
 
   low_room = (limits.half_size - limits.live_limit) / 2
-  most_work = limits.root_count + 2 * limits.live_limit
+
+  // With no roots and a limit of 0, a rate of 0 would do, until the program went over that limit.
+  // Then its cycle would never end.
+  most_work = max(1, limits.root_count + 2 * limits.live_limit)
   Pace { limits, low_room, top_rate: most_work.ceil_div(low_room - limits.largest_object) }
 }
 

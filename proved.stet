@@ -41,7 +41,7 @@ pub fn heap_recovers(limits: Limits, earlier: [Request], later: [Request]) -> Pr
   spec two_cycles = 2 * (limits.root_count + limits.half_size + limits.live_limit)
   proof_only(
     if tally.most.live <= limits.live_limit {
-      (tally.refusals - 1) * heap.max_effort() <= two_cycles
+      heap.max_effort() >= 1 and (tally.refusals - 1) * heap.max_effort() <= two_cycles
     }
   )
 }
