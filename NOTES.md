@@ -12,7 +12,8 @@
 3. Two links to one object always compare equal, and links to different objects never do.
 4. Every call is short: none takes more steps than a bound that I can read when I make the heap, and none asks the system for memory.
 5. While my live data stays within the limit that I declared, no allocation is refused for lack of room.
-6. The longest call that's reported is the longest that I made.
+6. If I go over the limit and then come back within it, allocations work again after two cycles' worth of refusals at most.
+7. The longest call that's reported is the longest that I made.
 
 ## Other rules
 - An allocation that's refused as too large changes nothing, and my addresses stay valid.
