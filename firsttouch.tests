@@ -574,6 +574,17 @@ test "a Ref expires even in an allocation that's refused as full" {
   }) fails tasks.StopReport { .. }
 }
 
+test "an allocation that's refused as full still panics at an expired link" {
+  sim.allow_panics(1)
+  expect tasks.isolated(() => {
+    var heap = CopyingHeap(small)
+    for _ in 0..60 { heap.push_links(2) }
+    list = heap.root(0)
+    expect heap.allocate([list], []) fails :full
+    _ = heap.allocate([list], []) catch :full { return }
+  }) fails tasks.StopReport { .. }
+}
+
 test "objects of the largest size that a header allows are moved whole" {
   limits = Limits { half_size: 180_000, live_limit: 98_301, largest_object: 32_767, root_count: 1 }
   var heap = CopyingHeap(limits)
