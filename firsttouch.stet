@@ -43,6 +43,8 @@ pub Ref is Equal {
   // Refs from either side of an allocation can have different addresses for one object, or the same
   // address for two, so there's no answer to give. Refs from two heaps are refused in the same way.
   fn equals(self, other: Self) -> Bool {
+    claim @generation == other.generation
+
     if @generation != other.generation { expired() }
     @position == other.position
   }
@@ -162,6 +164,10 @@ pub inline fn CopyingHeap.allocate(edit self, links: [Ref?], words: [u32]) -> Re
   }
 
   claim if succeeds { @is_current(result) }
+  claim if not fails :too_large {
+    every link in links { (old self).accepts(link) }
+  }
+
   claim never allocates
   claim never frees
 
@@ -256,6 +262,7 @@ pub inline fn CopyingHeap.link(edit self, object: Ref, index: Int) -> Ref? {
 
   claim if is_proper { @has_read(target, :link, result, old self) }
   claim if result is some(found) { @is_read_from(found, @halves.to[object.link_slot(index)]) }
+  claim (old self).accepts(object)
   claim never allocates
   claim never frees
 
@@ -284,6 +291,7 @@ pub inline fn CopyingHeap.link(edit self, object: Ref, index: Int) -> Ref? {
 pub inline fn CopyingHeap.word(self, object: Ref, index: Int) -> u32 {
   spec is_proper = @is_intact() and @is_own(object)
   claim if is_proper { result == @model().object(@id_of(object)).words[index] }
+  claim @accepts(object)
   claim never allocates
   claim never frees
 
@@ -297,6 +305,7 @@ pub inline fn CopyingHeap.set_root(edit self, index: Int, target: Ref?) {
   spec written = before.model().with_root(index, before.target_of(target))
   spec is_proper = before.is_intact() and before.is_own(target)
   claim if is_proper { @has_written(written, before) }
+  claim before.accepts(target)
   claim never allocates
   claim never frees
 
@@ -314,6 +323,7 @@ pub inline fn CopyingHeap.set_link(edit self, object: Ref, index: Int, target: R
   spec written = before.model().with_link(id, index, before.target_of(target))
   spec is_proper = before.is_intact() and before.is_own(object) and before.is_own(target)
   claim if is_proper { @has_written(written, before) }
+  claim before.accepts(object) and before.accepts(target)
   claim never allocates
   claim never frees
 
@@ -330,6 +340,7 @@ pub inline fn CopyingHeap.set_word(edit self, object: Ref, index: Int, value: u3
   spec written = before.model().with_word(before.id_of(object), index, value)
   spec is_proper = before.is_intact() and before.is_own(object)
   claim if is_proper { @has_written(written, before) }
+  claim before.accepts(object)
   claim never allocates
   claim never frees
 
@@ -343,6 +354,7 @@ pub inline fn CopyingHeap.set_word(edit self, object: Ref, index: Int, value: u3
 
 pub fn CopyingHeap.link_count(self, object: Ref) -> Int {
   claim if @is_intact() and @is_own(object) { result == @model().object(@id_of(object)).links.size }
+  claim @accepts(object)
   claim never allocates
   claim never frees
 
@@ -351,6 +363,7 @@ pub fn CopyingHeap.link_count(self, object: Ref) -> Int {
 
 pub fn CopyingHeap.word_count(self, object: Ref) -> Int {
   claim if @is_intact() and @is_own(object) { result == @model().object(@id_of(object)).words.size }
+  claim @accepts(object)
   claim never allocates
   claim never frees
 
