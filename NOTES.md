@@ -16,6 +16,6 @@
 7. The longest call that's reported is the longest that I made.
 
 ## Other rules
-- An allocation that's refused as too large changes nothing, and my addresses stay valid.
+- An allocation that's refused as too large changes nothing, and my addresses stay valid. It may not check its links, since there may be any number of them.
 - Only an allocation starts or ends a cycle. Reading and writing never do.
 - Of two calls that tie for the longest, the report names the first.

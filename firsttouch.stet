@@ -171,6 +171,14 @@ pub inline fn CopyingHeap.allocate(edit self, links: [Ref?], words: [u32]) -> Re
   claim never allocates
   claim never frees
 
+  // The links are checked even if there turns out to be no room, unless there are too many for a
+  // short call.
+  if links.size < @pace.limits.largest_object {
+    for link in links {
+      if link is some(object) { _ = @unexpired(object) }
+    }
+  }
+
   steps = @reserve(1 + links.size + words.size)
   spec before = @layout()
   object = @halves.place(links.size, words.size)
