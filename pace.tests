@@ -40,3 +40,20 @@ test "a refusal says what to change" {
   expect "{BadLimits.half_too_small(1022)}" == "half_size has to be at least 1022 for these limits"
   expect "{BadLimits.too_much_memory}".ends_with("fewer than 2147483647 words")
 }
+
+// The largest size that the refusal of a half that's too small names, and a word for each root.
+fn advised_half_size(wanted: Limits) -> Int {
+  _ = Pace(wanted) catch refusal {
+    message = "{refusal}"
+    sizes = message.words().filter_map(word => word.to_int())
+    return (sizes.max() else panic("the refusal names a size")) + wanted.root_count
+  }
+
+  panic("the half is too small")
+}
+
+test "a half of the size that a refusal advises doesn't stop for a whole cycle" {
+  wanted = Limits { half_size: 1_000_000, live_limit: 1_000_000, largest_object: 16, root_count: 1 }
+  pace = Pace(Limits { ..wanted, half_size: advised_half_size(wanted) })
+  expect pace.max_effort() <= 32
+}
