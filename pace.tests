@@ -57,3 +57,20 @@ test "a half of the size that a refusal advises doesn't stop for a whole cycle" 
   pace = Pace(Limits { ..wanted, half_size: advised_half_size(wanted) })
   expect pace.max_effort() <= 32
 }
+
+// A rate of 2 makes the step bound five of the largest objects, however much is live.
+test "the size that a refusal advises keeps calls short, for any limits" (
+  live_limit: u16,
+  root_count: u16,
+  largest_object: ObjectSize,
+) {
+  scale = each(1, 1000)
+  wanted = Limits {
+    half_size: 0,
+    live_limit: scale * live_limit,
+    largest_object,
+    root_count: scale * root_count,
+  }
+
+  expect Pace(Limits { ..wanted, half_size: advised_half_size(wanted) }).top_rate <= 2
+}
