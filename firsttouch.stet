@@ -137,6 +137,12 @@ pub fn CopyingHeap.new(limits: Limits) -> CopyingHeap fails BadLimits uses Rando
       and result.longest() is none
   }
 
+  // Given enough room, the longest call doesn't grow with the data or the roots.
+  spec smallest_half = limits.live_limit + 2 * limits.largest_object + 2
+  claim if succeeds and limits.half_size >= 3 * smallest_half + limits.root_count {
+    result.step_bound() <= 5 * limits.largest_object
+  }
+
   CopyingHeap {
     pace: Pace(limits),
     halves: Halves(limits.root_count, limits.half_size, limits.largest_object),

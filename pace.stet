@@ -20,12 +20,14 @@ pub data Limits {
   root_count: Position,
 }
 
-pub type BadLimits = half_too_small(Int) | too_much_memory
+pub type BadLimits = half_too_small(Size) | too_much_memory
 
 pub BadLimits is Shown {
   fn text(self) -> Text {
     match self {
-      :half_too_small(needed) => "half_size has to be at least {needed} for these limits"
+      // In the smallest half that's allowed, one allocation may have to do a whole cycle.
+      :half_too_small(needed) => "half_size has to be at least {needed} for these limits, "
+        + "and {3 * needed} plus root_count to keep every call short"
       :too_much_memory => "the roots and both halves have to take fewer than {max_address} words"
     }
   }

@@ -37,7 +37,9 @@ test "limits that can't be met are refused" {
 }
 
 test "a refusal says what to change" {
-  expect "{BadLimits.half_too_small(1022)}" == "half_size has to be at least 1022 for these limits"
+  expect "{BadLimits.half_too_small(1022)}"
+    == "half_size has to be at least 1022 for these limits, "
+      + "and 3066 plus root_count to keep every call short"
   expect "{BadLimits.too_much_memory}".ends_with("fewer than 2147483647 words")
 }
 
