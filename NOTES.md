@@ -3,7 +3,8 @@
 ## Open questions
 - **Is "the longest call" meant in time or in work?** The spec doesn't say. It's reported in steps, where a step is one word that's written, copied or scanned. The spare words of the block that a small object is copied in aren't counted. Reading a clock would cost more than most calls do, and would measure the scheduler too. bench/ shows what that comes to in time.
 - **How long may the program keep an address?** The spec doesn't say. Here it's until the next allocation, since any allocation may swap the halves. Longer than that, an object has to be in a root or linked from one.
-- **What should happen when live data goes over the limit?** The spec only promises something within it. Here calls stay short and nothing is lost, and allocations are refused when there's no room.
+- **What should happen when live data goes over the limit?** The spec only promises something within it. Here calls stay short and nothing that a root leads to is lost, and allocations are refused when there's no room.
+- **Should a refused allocation keep the objects that it was asked to link to?** Here it doesn't. A refusal may swap the halves, so its links expire, and an object that's in no root is lost. Calling again with the same links panics, which a program only finds out once it has been over its limit. The other way is for the heap to hold the refused links and offer a `retry` call, but they'd then count as live data while it's trying to recover.
 - **Should limits that make calls long be refused?** The spec wants every call short, but gives no number. Here any half in which a cycle can finish is accepted, and in the smallest, one allocation may do a whole cycle, which takes 4 ms for a million live words. The report's `step_bound` shows that at the start. The other way is for Limits to name the most steps that a call may take, which every caller would have to add.
 - **May the package ask for `may use Random`?** Stet has no globals, so nothing else can tell two heaps apart when they're made alike. A new heap draws one number, and each program that imports the package has to grant that. The other way is for callers to number their heaps, which fails silently if two get the same number.
 

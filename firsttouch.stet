@@ -153,8 +153,10 @@ pub fn CopyingHeap.new(limits: Limits) -> CopyingHeap fails BadLimits uses Rando
 // Makes an object with these links and data words. All earlier Refs expire, unless it's refused as
 // too large.
 //
-// It only fails with :full if live data has gone over the limit. Nothing is lost then, and a
-// refused call still does its share of collecting, so drop some data and call again until it works.
+// It only fails with :full if live data has gone over the limit. What the roots lead to is kept
+// then, but `links` expire too, and an object that only they led to is lost. A refused call still
+// does its share of collecting, so drop some data, read the links from roots again, and repeat the
+// call until it works.
 pub inline fn CopyingHeap.allocate(edit self, links: [Ref?], words: [u32]) -> Ref fails Refusal {
   spec contents = (old self).object_of(links, words)
   spec is_proper = (old self).is_intact() and every link in links { (old self).is_own(link) }

@@ -585,6 +585,25 @@ test "an allocation that's refused as full still panics at an expired link" {
   }) fails tasks.StopReport { .. }
 }
 
+// This is how README.md says to call again.
+test "a link that's kept in a root outlasts its allocation's refusals" {
+  var heap = CopyingHeap(small)
+  heap.set_root(1, heap.allocate([], [7]))
+  while heap.push_links(2) succeeds {}
+  for _ in 0..each(1..=most_refusals(small)) {
+    expect heap.allocate([heap.root(1)], []) fails :full
+  }
+
+  heap.set_root(0, none)
+  var track: Ref? = none
+  for _ in 0..=most_refusals(small) {
+    track = heap.allocate([heap.root(1)], []) catch :full { continue }
+    break
+  }
+
+  expect heap.word(try heap.link(try track, 0), 0) == 7
+}
+
 test "objects of the largest size that a header allows are moved whole" {
   limits = Limits { half_size: 180_000, live_limit: 98_301, largest_object: 32_767, root_count: 1 }
   var heap = CopyingHeap(limits)
