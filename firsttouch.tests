@@ -207,6 +207,13 @@ test "a Ref from another heap panics" {
   expect tasks.isolated(() => mix_up_heaps(mix_up)) fails tasks.StopReport { .. }
 }
 
+// A Ref passes for another heap's if the two counts are ever the same.
+test "heaps start their counts far apart, and use all 62 bits" {
+  starts = List.filled_by(100, _ => CopyingHeap(small).generation).sorted()
+  for index in 1..starts.size { expect starts[index] - starts[index - 1] > 1 << 24 }
+  expect starts[0] < 1 << 61 <= starts[99]
+}
+
 // Makes each call on both the real heap and the plain one, and compares them.
 type Twins {
   heap: CopyingHeap,

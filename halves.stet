@@ -68,6 +68,9 @@ pub fn Halves.new(root_count: Position, half_size: Position, largest_object: Obj
   claim result.layout().is_sound() and result.ledger.places.size == 0
   claim result.ledger.model == Model.empty(root_count)
 
+  // The system may put off supplying a page of zeros until it's used.
+  claim not result.to.has(0) and not result.from.has(0) and not result.roots.has(0)
+
   Halves {
     to: List.filled(half_size, unused),
     from: List.filled(half_size, unused),
