@@ -391,6 +391,7 @@ pub fn CopyingHeap.report(self) -> Report {
   claim result.step_bound == (@pace.top_rate + 3) * @limits().largest_object
   claim result.longest_call == @longest()
   claim if @is_intact() { result.most_copied <= @most_to_copy() }
+  claim @is_within_limit() == (result.most_copied <= @limits().live_limit)
   claim never allocates
   claim never frees
 

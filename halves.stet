@@ -227,6 +227,7 @@ pub inline fn Halves.scan(edit self, effort: Size) -> Int {
   claim @progress() >= (old self).progress() + result
   claim @is_later_in_cycle_than(old self)
   claim @layout().follows((old self).layout(), result)
+  claim terminates
 
   var left: Int = effort
   if @roots_left > 0 { left -= @scan_roots(effort) }

@@ -98,6 +98,9 @@ pub inline fn Pace.effort(edit self, size: ObjectSize, work_left: Size, room: Po
   require size <= @limits.largest_object
   claim result <= @max_effort()
 
+  // It does no more than its share, in whole steps for each word, whatever rate was kept.
+  claim if size <= room { (result - size) * room < work_left * size }
+
   // A cycle that's on time stays on time, and ends no later than its room does.
   claim if @is_on_time(work_left, room) {
     if size < room { @is_on_time(work_left - result, room - size) } else { result >= work_left }
