@@ -107,8 +107,13 @@ test "random programs get the untuned heap's answers, within the limit and over 
 
 // With no roots, a refusal's flip starts a cycle that has nothing to do.
 test "a chain that outgrows a heap with no roots gets the untuned heap's answers" {
-  var pair =
-    Pair(Limits { half_size: each(10..40), live_limit: 2, largest_object: 3, root_count: 0 })
+  var pair = Pair(Limits {
+    half_size: each(10..40),
+    live_limit: each(0, 2),
+    largest_object: 3,
+    root_count: 0,
+  })
+
   var chain: Both? = none, refusals = 0
   for n in 0..200 {
     chain = pair.allocate([chain], [u32(n)])

@@ -31,7 +31,7 @@ pub type UntunedHeap {
 
 pub fn UntunedHeap.new(limits: Limits) -> UntunedHeap {
   low_room = (limits.half_size - limits.live_limit) / 2
-  most_work = limits.root_count + 2 * limits.live_limit
+  most_work = max(1, limits.root_count + 2 * limits.live_limit)
   to_start = first_root + limits.root_count
   UntunedHeap {
     limits,
