@@ -1,7 +1,7 @@
 # Notes
 
 ## Open questions
-- **Is "the longest call" meant in time or in work?** The spec doesn't say. It's reported in steps, where a step is one word that's written, copied or scanned. The spare words of the block that a small object is copied in aren't counted. Reading a clock would cost more than most calls do, and would measure the scheduler too. bench/ shows what that comes to in time.
+- **Is "the longest call" meant in time or in work?** The spec doesn't say. It's reported in steps, where a step is one word that's written, copied or scanned. The spare words of the block that a small object is copied in aren't counted. Reading a clock would cost more than most calls do, and would measure the scheduler too. But a step's time varies sixtyfold, and a call of 3,000 steps has taken 36 µs where one of 4,096 took under 1 µs. bench/ shows what ordinary calls come to in time.
 - **How long may the program keep an address?** The spec doesn't say. Here it's until the next allocation, since any allocation may swap the halves. Longer than that, an object has to be in a root or linked from one.
 - **What should happen when live data goes over the limit?** The spec only promises something within it. Here calls stay short and nothing that a root leads to is lost, and allocations are refused when there's no room.
 - **Should a refused allocation keep the objects that it was asked to link to?** Here it doesn't. A refusal may swap the halves, so its links expire, and an object that's in no root is lost. Calling again with the same links panics, which a program only finds out once it has been over its limit. The other way is for the heap to hold the refused links and offer a `retry` call, but they'd then count as live data while it's trying to recover.
