@@ -131,7 +131,7 @@ pub fn CopyingHeap.new(limits: Limits) -> CopyingHeap fails BadLimits uses Rando
   claim if succeeds { result.is_sound() and result.pace.limits == limits }
   claim if succeeds {
     result.is_intact()
-      and result.model() == Model.empty(limits.root_count)
+      and result.model() == Model.empty(limits.root_count + limits.handle_count)
       and result.most_to_copy() == 0
       and result.backlog() == 0
       and result.longest() is none
@@ -139,13 +139,14 @@ pub fn CopyingHeap.new(limits: Limits) -> CopyingHeap fails BadLimits uses Rando
 
   // Given enough room, the longest call doesn't grow with the data or the roots.
   spec smallest_half = limits.live_limit + 2 * limits.largest_object + 2
-  claim if succeeds and limits.half_size >= 3 * smallest_half + limits.root_count {
+  spec advised_half = 3 * smallest_half + limits.root_count + limits.handle_count
+  claim if succeeds and limits.half_size >= advised_half {
     result.step_bound() <= 5 * limits.largest_object
   }
 
   CopyingHeap {
     pace: Pace(limits),
-    halves: Halves(limits.root_count, limits.half_size, limits.largest_object),
+    halves: Halves(limits.root_count, limits.half_size, limits.largest_object, limits.handle_count),
     generation: clock.random_id(1 << 62),
   }
 }
@@ -254,7 +255,7 @@ pub inline fn CopyingHeap.root(edit self, index: Int) -> Ref? {
   claim never allocates
   claim never frees
 
-  link = @halves.root(index)
+  link = @halves.root(@halves.numbered_root(index))
   proof if is_proper {
     layout.read_root(@layout(), index)
     layout.read_target(@layout(), link, target)
@@ -326,7 +327,7 @@ pub inline fn CopyingHeap.set_root(edit self, index: Int, target: Ref?) {
   claim never frees
 
   link = @link_to(target)
-  @halves.set_root(index, link)
+  @halves.set_root(@halves.numbered_root(index), link)
   @halves.note_write(proof_only(written))
   proof if is_proper {
     layout.set_root_is_sound(before.layout(), index, before.target_of(target), link)

@@ -128,10 +128,11 @@ type Mistake =
   | word_past_end
   | word_before_start
   | root_past_end
+  | read_root_past_end
   | root_before_start
 
-fn make_mistake(mistake: Mistake?) {
-  var heap = CopyingHeap(small)
+fn make_mistake(mistake: Mistake?, handle_count: Position) {
+  var heap = CopyingHeap(Limits { ..small, handle_count })
   stale = heap.allocate_blank(1, 1)
   fresh = heap.allocate_blank(1, 1)
   match mistake else return {
@@ -145,15 +146,17 @@ fn make_mistake(mistake: Mistake?) {
     :word_past_end => heap.set_word(fresh, 1, 0)
     :word_before_start => _ = heap.word(fresh, -1)
     :root_past_end => heap.set_root(3, none)
+    :read_root_past_end => _ = heap.root(3)
     :root_before_start => _ = heap.root(-1)
   }
 }
 
 test "an expired Ref or a bad index panics" {
-  make_mistake(none)
+  handle_count = each(0, 2)
+  make_mistake(none, handle_count)
   sim.allow_panics(1)
   mistake = each(Mistake.all)
-  expect tasks.isolated(() => make_mistake(mistake)) fails tasks.StopReport { .. }
+  expect tasks.isolated(() => make_mistake(mistake, handle_count)) fails tasks.StopReport { .. }
 }
 
 // The barrier has no mark to trust. It asks the link itself which half it leads to.

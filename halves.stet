@@ -35,7 +35,10 @@ pub type Halves {
   pub readonly to: List<u32>,
   pub readonly from: List<u32>,
   pub readonly largest_object: ObjectSize,
+
+  // The first root_count are those that the program numbers. Each of the rest belongs to a handle.
   pub readonly roots: List<u32>,
+  pub readonly root_count: Position,
   pub readonly to_half: Half = 0,
 
   // The words that objects, live or not, took up when the from-space was left.
@@ -54,7 +57,7 @@ pub type Halves {
 
   // What the memory stands for, which layout.stet explains.
   pub readonly ledger: ProofOnly<Ledger>,
-} where gap_end <= to.size
+} where gap_end <= to.size and root_count <= roots.size
   claim @next_object <= @gap_start <= @gap_end and @next_link <= @links_end
   claim @from.size == @to.size <= max_address
 
@@ -63,10 +66,15 @@ pub fn total_size(root_count: Position, half_size: Position) -> Int {
   1 + root_count + 2 * half_size
 }
 
-pub fn Halves.new(root_count: Position, half_size: Position, largest_object: ObjectSize) -> Halves {
-  require total_size(root_count, half_size) <= max_address
+pub fn Halves.new(
+  root_count: Position,
+  half_size: Position,
+  largest_object: ObjectSize,
+  handle_count: Position = 0,
+) -> Halves {
+  require total_size(root_count, half_size) + handle_count <= max_address
   claim result.layout().is_sound() and result.ledger.places.size == 0
-  claim result.ledger.model == Model.empty(root_count)
+  claim result.ledger.model == Model.empty(root_count + handle_count)
 
   // The system may put off supplying a page of zeros until it's used.
   claim not result.to.has(0) and not result.from.has(0) and not result.roots.has(0)
@@ -75,10 +83,16 @@ pub fn Halves.new(root_count: Position, half_size: Position, largest_object: Obj
     to: List.filled(half_size, unused),
     from: List.filled(half_size, unused),
     largest_object,
-    roots: List.filled(root_count, null),
+    roots: List.filled(root_count + handle_count, null),
+    root_count,
     gap_end: half_size,
     ledger: proof_only(
-      Ledger { model: Model.empty(root_count), places: [], owners: [], earlier_steps: 0 }
+      Ledger {
+        model: Model.empty(root_count + handle_count),
+        places: [],
+        owners: [],
+        earlier_steps: 0,
+      }
     ),
   }
 }
@@ -140,6 +154,13 @@ pub inline fn Halves.note_object(edit self, before: ProofOnly<Layout>, object: P
   proof if before.is_sound() and before.is_allocation(object, @to) {
     layout.allocation_is_sound(before, object, @to)
   }
+}
+
+// Tests the program's index, which mustn't reach a handle's root.
+pub inline fn Halves.numbered_root(self, index: Int) -> Int {
+  require 0 <= index < @root_count
+
+  index
 }
 
 pub inline fn Halves.root(self, index: Int) -> u32 {
@@ -347,5 +368,6 @@ spec fn Halves.is_later_in_cycle_than(self, earlier: Halves) -> Bool {
     and @gap_end == earlier.gap_end
     and @to.size == earlier.to.size
     and @roots.size == earlier.roots.size
+    and @root_count == earlier.root_count
     and @from_used == earlier.from_used
 }

@@ -12,13 +12,19 @@ pub data Limits {
   // The size of each half. The more of it that's spare, the less each allocation has to copy.
   half_size: Position,
 
-  // The most that's ever reachable from the roots and the object that's being allocated.
+  // The most that's ever reachable from the roots, the handles and the object being allocated.
   live_limit: Position,
 
   // An object is copied whole, so the longest call grows with this.
   largest_object: ObjectSize,
   root_count: Position,
+
+  // The most handles that may be in use at once. A cycle scans each as it does a root.
+  handle_count: Position = 0,
 }
+
+// A handle has a root of its own, a 64-bit serial number and a place in the list of vacant ones.
+const words_per_handle = 4
 
 pub type BadLimits = half_too_small(Size) | too_much_memory
 
@@ -27,8 +33,9 @@ pub BadLimits is Shown {
     match self {
       // In the smallest half that's allowed, one allocation may have to do a whole cycle.
       :half_too_small(needed) => "half_size has to be at least {needed} for these limits, "
-        + "and {3 * needed} plus root_count to keep every call short"
-      :too_much_memory => "the roots and both halves have to take fewer than {max_address} words"
+        + "and {3 * needed} plus root_count and handle_count to keep every call short"
+      :too_much_memory =>
+        "the roots, the handles and both halves " + "have to take fewer than {max_address} words"
     }
   }
 }
@@ -53,32 +60,35 @@ pub type Pace {
   claim @rate <= @top_rate and @top_rate >= 1
   claim @low_room > @limits.largest_object
   claim @is_on_time(
-    work_left: @limits.root_count + 2 * @limits.live_limit,
+    work_left: @limits.root_count + @limits.handle_count + 2 * @limits.live_limit,
     room: @low_room - @limits.largest_object,
   )
 
 pub fn Pace.new(limits: Limits) -> Pace fails BadLimits {
   claim succeeds
     == (limits.half_size - limits.live_limit >= 2 * limits.largest_object + 2
-      and limits.root_count + 2 * limits.half_size < max_address)
+      and limits.root_count + 4 * limits.handle_count + 2 * limits.half_size < max_address)
   claim if succeeds { result.limits == limits }
 
   // The top rate is no higher than it has to be.
   claim if succeeds {
     (result.top_rate - 1) * ((limits.half_size - limits.live_limit) / 2 - limits.largest_object)
-      < max(1, limits.root_count + 2 * limits.live_limit)
+      < max(1, limits.root_count + limits.handle_count + 2 * limits.live_limit)
   }
 
   // The allocation that starts a cycle can be of the largest size, and has to leave a word of room.
   needed = limits.live_limit + 2 * (limits.largest_object + 1)
   if limits.half_size < needed { fail :half_too_small(needed) }
-  if halves.total_size(limits.root_count, limits.half_size) > max_address { fail :too_much_memory }
+  for_handles = words_per_handle * limits.handle_count
+  if halves.total_size(limits.root_count, limits.half_size) + for_handles > max_address {
+    fail :too_much_memory
+  }
 
   low_room = (limits.half_size - limits.live_limit) / 2
 
   // With no roots and a limit of 0, a rate of 0 would do, until the program went over that limit.
   // Then its cycle would never end.
-  most_work = max(1, limits.root_count + 2 * limits.live_limit)
+  most_work = max(1, limits.root_count + limits.handle_count + 2 * limits.live_limit)
   Pace { limits, low_room, top_rate: most_work.ceil_div(low_room - limits.largest_object) }
 }
 

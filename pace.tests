@@ -36,19 +36,31 @@ test "limits that can't be met are refused" {
   expect Pace(Limits { ..limits, half_size: (1 << 30) - 2 }) fails :too_much_memory
 }
 
+test "a handle counts as a root in the top rate, and as four words of memory" {
+  expect Pace(Limits { ..limits, handle_count: 996 }).top_rate == 3
+  expect Pace(Limits { ..limits, handle_count: 997 }).top_rate == 4
+
+  large = Limits { ..limits, half_size: (1 << 30) - 23 }
+  expect Pace(Limits { ..large, handle_count: 10 }) succeeds
+  expect Pace(Limits { ..large, handle_count: 11 }) fails :too_much_memory
+  expect Pace(Limits { ..limits, handle_count: max_address }) fails :too_much_memory
+}
+
 test "a refusal says what to change" {
   expect "{BadLimits.half_too_small(1022)}"
     == "half_size has to be at least 1022 for these limits, "
-      + "and 3066 plus root_count to keep every call short"
+      + "and 3066 plus root_count and handle_count to keep every call short"
   expect "{BadLimits.too_much_memory}".ends_with("fewer than 2147483647 words")
 }
 
-// The largest size that the refusal of a half that's too small names, and a word for each root.
+// The largest size that the refusal of a half that's too small names, and a word for each root and
+// each handle.
 fn advised_half_size(wanted: Limits) -> Int {
   _ = Pace(wanted) catch refusal {
     message = "{refusal}"
     sizes = message.words().filter_map(word => word.to_int())
-    return (sizes.max() else panic("the refusal names a size")) + wanted.root_count
+    named = sizes.max() else panic("the refusal names a size")
+    return named + wanted.root_count + wanted.handle_count
   }
 
   panic("the half is too small")
@@ -64,6 +76,7 @@ test "a half of the size that a refusal advises doesn't stop for a whole cycle" 
 test "the size that a refusal advises keeps calls short, for any limits" (
   live_limit: u16,
   root_count: u16,
+  handle_count: u16,
   largest_object: ObjectSize,
 ) {
   scale = each(1, 1000)
@@ -72,6 +85,7 @@ test "the size that a refusal advises keeps calls short, for any limits" (
     live_limit: scale * live_limit,
     largest_object,
     root_count: scale * root_count,
+    handle_count: each(0, scale * handle_count),
   }
 
   expect Pace(Limits { ..wanted, half_size: advised_half_size(wanted) }).top_rate <= 2
