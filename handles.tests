@@ -1,0 +1,39 @@
+test "a slot is reused at once, under a new serial number" {
+  var table = Handles(count: 2, first_serial: each(0, (1 << 62) - 1))
+  (first, second) = (table.hand_out(), table.hand_out())
+  expect table.hand_out() fails OutOfHandles {}
+
+  table.release(first)
+  third = table.hand_out()
+  expect third.slot == first.slot
+  expect not table.has(first) and table.has(second) and table.has(third)
+}
+
+test "a handle from a larger table isn't in use, though its serial number is" {
+  var small = Handles(count: 1, first_serial: 1), large = Handles(count: 2, first_serial: 0)
+  _ = small.hand_out()
+  expect not small.has(large.hand_out()) and not small.has(large.hand_out())
+}
+
+// A step either hands one out, or releases one of those that are in use.
+test "handles can be released in any order" (steps: List<u8?>) {
+  count = each(0, 1, 5)
+  var table = Handles(count, first_serial: 0), most = 0
+  var in_use = List<Handle>(), ended = List<Handle>()
+  for step in steps {
+    if step is some(choice) and not in_use.is_empty() {
+      handle = in_use.remove(Int(choice) % in_use.size)
+      table.release(handle)
+      ended.push(handle)
+    } else if in_use.size < count {
+      in_use.push(table.hand_out())
+    } else {
+      expect table.hand_out() fails OutOfHandles {}
+    }
+
+    most = max(most, in_use.size)
+    expect table.in_use == in_use.size and table.most_in_use == most
+    expect Set.of(in_use.map(handle => table.slot_of(handle))).size == in_use.size
+    expect not ended.any(handle => table.has(handle))
+  }
+}
