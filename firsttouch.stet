@@ -1,8 +1,8 @@
 // A heap of linked objects that tidies itself a little in each allocation, by Baker's method, so
 // that no call takes long.
 //
-// Objects move. A Ref is valid until the next allocation, so keep what you need for longer in one
-// of the heap's roots, or linked from one, and read it from there again.
+// Objects move. A Ref is valid until the next allocation, so keep what you need for longer in a
+// handle or one of the heap's roots, or linked from one, and read it from there again.
 
 pub module
 
@@ -13,6 +13,7 @@ part promises, proofs/calls
 
 import clock
 import ./halves { Halves, Position, null }
+import ./handles { Handles }
 import ./header
 import ./layout { Layout }
 import ./model { Model }
@@ -20,6 +21,8 @@ import ./pace { Pace }
 
 pub type Limits = pace.Limits
 pub type BadLimits = pace.BadLimits
+pub type Handle = handles.Handle
+pub type OutOfHandles = handles.OutOfHandles
 
 // The ranges of the numbers in Limits.
 pub type WordCount = halves.Position
@@ -65,7 +68,7 @@ inline fn Ref.word_slot(self, index: Int) -> Int {
 }
 
 fn expired() -> never {
-  panic("a Ref is from another heap, or was kept across an allocation: keep the object in a root")
+  panic("a Ref is from another heap, or was kept across an allocation: use a handle or a root")
 }
 
 pub type Refusal = too_large | full
@@ -79,8 +82,9 @@ pub Refusal is Shown {
   }
 }
 
-// The calls whose length varies. Each of the others reads or writes a single word.
-pub type CallKind = allocate | link | root
+// The calls whose length varies. Each of the others reads or writes a few words at most.
+// `handle` is the read of a handle.
+pub type CallKind = allocate | link | root | handle
 
 // A step is one word that's written, copied or scanned.
 pub data Call { kind: CallKind, steps: Int }
@@ -96,12 +100,17 @@ pub data Report {
   // The most words that one cycle has copied. If it's above the live limit, the program has been
   // over that limit. Live data may have peaked higher between two flips.
   most_copied: Int,
+
+  // If these keep rising, the program is forgetting to release handles.
+  handles_in_use: Int = 0,
+  most_handles_in_use: Int = 0,
 }
 
 // It's unique because a copy that was made by accident would be one very long pause.
 pub unique type CopyingHeap {
   halves: Halves,
   pace: Pace,
+  handles: Handles,
 
   // Counts allocations, and so tells a valid Ref from one that has expired. It starts at a random
   // number, so the same comparison tells this heap's Refs from another's.
@@ -125,7 +134,7 @@ pub unique type CopyingHeap {
   }
 
 // Takes all the memory that the heap will ever use. This is the one call that isn't short, so make
-// it before the sound starts. Every root starts as none.
+// it before the sound starts. Every root starts as none, and no handle is in use.
 pub fn CopyingHeap.new(limits: Limits) -> CopyingHeap fails BadLimits uses Random {
   claim succeeds == (Pace(limits) succeeds)
   claim if succeeds { result.is_sound() and result.pace.limits == limits }
@@ -144,20 +153,23 @@ pub fn CopyingHeap.new(limits: Limits) -> CopyingHeap fails BadLimits uses Rando
     result.step_bound() <= 5 * limits.largest_object
   }
 
+  pace = Pace(limits)
+  start = clock.random_id(1 << 62)
   CopyingHeap {
-    pace: Pace(limits),
+    pace,
     halves: Halves(limits.root_count, limits.half_size, limits.largest_object, limits.handle_count),
-    generation: clock.random_id(1 << 62),
+    handles: Handles(limits.handle_count, first_serial: start),
+    generation: start,
   }
 }
 
 // Makes an object with these links and data words. All earlier Refs expire, unless it's refused as
 // too large.
 //
-// It only fails with :full if live data has gone over the limit. What the roots lead to is kept
-// then, but `links` expire too, and an object that only they led to is lost. A refused call still
-// does its share of collecting, so drop some data, read the links from roots again, and repeat the
-// call until it works.
+// It only fails with :full if live data has gone over the limit. What the roots and handles lead to
+// is kept then, but `links` expire too, and an object that only they led to is lost. A refused call
+// still does its share of collecting, so drop some data, read the links from handles or roots
+// again, and repeat the call until it works.
 pub inline fn CopyingHeap.allocate(edit self, links: [Ref?], words: [u32]) -> Ref fails Refusal {
   spec contents = (old self).object_of(links, words)
   spec is_proper = (old self).is_intact() and every link in links { (old self).is_own(link) }
@@ -255,21 +267,7 @@ pub inline fn CopyingHeap.root(edit self, index: Int) -> Ref? {
   claim never allocates
   claim never frees
 
-  link = @halves.root(@halves.numbered_root(index))
-  proof if is_proper {
-    layout.read_root(@layout(), index)
-    layout.read_target(@layout(), link, target)
-  }
-
-  if @halves.is_in_to_space(link) { return @ref_to(@halves.position_of(link)) }
-
-  if link == null { return none }
-  position = @bring_over(link, :root)
-  new_link = @halves.link_to(position)
-  proof if is_proper { layout.set_root_is_sound(@layout(), index, target, new_link) }
-  @halves.set_root(index, new_link)
-  proof if is_proper { refs_are_kept(old self, self) }
-  @ref_to(position)
+  @read_root(@halves.numbered_root(index), :root)
 }
 
 pub inline fn CopyingHeap.link(edit self, object: Ref, index: Int) -> Ref? {
@@ -326,12 +324,7 @@ pub inline fn CopyingHeap.set_root(edit self, index: Int, target: Ref?) {
   claim never allocates
   claim never frees
 
-  link = @link_to(target)
-  @halves.set_root(@halves.numbered_root(index), link)
-  @halves.note_write(proof_only(written))
-  proof if is_proper {
-    layout.set_root_is_sound(before.layout(), index, before.target_of(target), link)
-  }
+  @write_root(@halves.numbered_root(index), target)
 }
 
 pub inline fn CopyingHeap.set_link(edit self, object: Ref, index: Int, target: Ref?) {
@@ -387,6 +380,35 @@ pub fn CopyingHeap.word_count(self, object: Ref) -> Int {
   header.word_count(@unexpired(object).shape)
 }
 
+// A handle keeps an object, and all that it leads to, until it's released. None of these four calls
+// makes a Ref expire. A handle that has been released, or is from another heap, is a panic.
+
+// Each call gives a new handle, even for an object that's held already. It fails, and changes
+// nothing, if the limits' `handle_count` are in use.
+pub inline fn CopyingHeap.hold(edit self, object: Ref) -> Handle fails OutOfHandles {
+  // The Ref is checked even if there turns out to be no handle.
+  _ = @unexpired(object)
+  handle = @handles.hand_out()
+  @write_root(@root_of(handle), object)
+  handle
+}
+
+// Gives the object's present address, through the barrier.
+pub inline fn CopyingHeap.read(edit self, handle: Handle) -> Ref {
+  @read_root(@root_of(handle), :handle) else halves.corrupt()
+}
+
+// Makes the handle, and so each copy of it, hold another object.
+pub inline fn CopyingHeap.repoint(edit self, handle: Handle, object: Ref) {
+  @write_root(@root_of(handle), object)
+}
+
+// Ends the handle and each copy of it, which makes room for another.
+pub inline fn CopyingHeap.release(edit self, handle: Handle) {
+  @write_root(@root_of(handle), none)
+  @handles.release(handle)
+}
+
 pub fn CopyingHeap.report(self) -> Report {
   claim if @is_sound() and result.longest_call is some(call) { call.steps <= result.step_bound }
   claim result.step_bound == (@pace.top_rate + 3) * @limits().largest_object
@@ -401,6 +423,8 @@ pub fn CopyingHeap.report(self) -> Report {
     step_bound: @step_bound(),
     cycles_started: @cycles_started,
     most_copied: @most_copied(),
+    handles_in_use: @handles.in_use,
+    most_handles_in_use: @handles.most_in_use,
   }
 }
 
@@ -428,6 +452,46 @@ inline fn CopyingHeap.ref_to(self, position: u32) -> Ref {
   claim if is_object { @is_valid(result) }
 
   Ref { position, shape: @halves.to[position], generation: @generation }
+}
+
+inline fn CopyingHeap.root_of(self, handle: Handle) -> Int {
+  @halves.root_count + @handles.slot_of(handle)
+}
+
+// These two take any root, whether it's numbered or a handle's.
+
+inline fn CopyingHeap.read_root(edit self, index: Int, kind: CallKind) -> Ref? {
+  spec is_proper = (old self).is_intact()
+  spec target = (old self).model().roots.get(index) else none
+
+  link = @halves.root(index)
+  proof if is_proper {
+    layout.read_root(@layout(), index)
+    layout.read_target(@layout(), link, target)
+  }
+
+  if @halves.is_in_to_space(link) { return @ref_to(@halves.position_of(link)) }
+
+  if link == null { return none }
+  position = @bring_over(link, kind)
+  new_link = @halves.link_to(position)
+  proof if is_proper { layout.set_root_is_sound(@layout(), index, target, new_link) }
+  @halves.set_root(index, new_link)
+  proof if is_proper { refs_are_kept(old self, self) }
+  @ref_to(position)
+}
+
+inline fn CopyingHeap.write_root(edit self, index: Int, target: Ref?) {
+  spec before = old self
+  spec written = before.model().with_root(index, before.target_of(target))
+  spec is_proper = before.is_intact() and before.is_own(target)
+
+  link = @link_to(target)
+  @halves.set_root(index, link)
+  @halves.note_write(proof_only(written))
+  proof if is_proper {
+    layout.set_root_is_sound(before.layout(), index, before.target_of(target), link)
+  }
 }
 
 // Returns the new position of the object that a stale link leads to, and moves it if need be. This

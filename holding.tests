@@ -1,0 +1,219 @@
+// Handles, as a program that imports the package sees them.
+import sim
+import tasks
+import ./firsttouch { Call, CopyingHeap, Handle, Limits, OutOfHandles, Ref }
+
+const no_handles = Limits { half_size: 4096, live_limit: 1024, largest_object: 16, root_count: 1 }
+
+fn heap_with(handle_count: Int) -> CopyingHeap {
+  CopyingHeap(Limits { ..no_handles, handle_count })
+}
+
+fn churn(edit heap: CopyingHeap, count: Int = 10_000) {
+  for _ in 0..count { _ = heap.allocate([], [1, 2, 3]) }
+}
+
+// Adds an object of size 16 to the chain in the root.
+fn grow_chain(edit heap: CopyingHeap) {
+  heap.set_root(0, heap.allocate([heap.root(0)], List.filled(14, u32(0))))
+}
+
+fn handle_counts(heap: CopyingHeap) -> (Int, Int) {
+  report = heap.report()
+  (report.handles_in_use, report.most_handles_in_use)
+}
+
+test "two held children become a track's links" {
+  var heap = heap_with(3)
+  title = heap.hold(heap.allocate([], [7]))
+  sound = heap.hold(heap.allocate([], [8]))
+  churn(edit heap)
+
+  track = heap.allocate([heap.read(title), heap.read(sound)], [])
+  expect heap.word(try heap.link(track, 0), 0) == 7 and heap.word(try heap.link(track, 1), 0) == 8
+  expect heap.link(track, 0) == heap.read(title) and heap.link(track, 1) == heap.read(sound)
+  expect handle_counts(heap) == (2, 2)
+}
+
+test "a hold fails while all handles are in use, and changes nothing" {
+  var heap = heap_with(2)
+  object = heap.allocate([], [5])
+  (first, second) = (heap.hold(object), heap.hold(object))
+  before = heap.report()
+  expect heap.hold(object) fails OutOfHandles {}
+  expect heap.word(object, 0) == 5 and heap.report() == before
+  expect "{OutOfHandles {}}".contains("handle_count")
+
+  heap.release(first)
+  expect handle_counts(heap) == (1, 2)
+  churn(edit heap)
+  expect heap.word(heap.read(second), 0) == 5
+  expect heap.hold(heap.read(second)) succeeds
+}
+
+test "there are no handles unless the limits declare some" {
+  var heap = CopyingHeap(no_handles)
+  expect heap.hold(heap.allocate([], [5])) fails OutOfHandles {}
+  expect handle_counts(heap) == (0, 0)
+}
+
+type HandleCall = hold | read | repoint | release
+
+// Each test of a panic first runs with no call, to show that only the call can be at fault.
+fn make_call(edit heap: CopyingHeap, call: HandleCall?, handle: Handle, object: Ref) {
+  match call else return {
+    :hold => _ = heap.hold(object) catch _ { return }
+    :read => _ = heap.read(handle)
+    :repoint => heap.repoint(handle, object)
+    :release => heap.release(handle)
+  }
+}
+
+fn use_released(call: HandleCall?, holds_between: Int, is_slot_reused: Bool) {
+  var heap = heap_with(1)
+  first = heap.hold(heap.allocate([], [1]))
+  copies = [first, first]
+  heap.release(copies[0])
+  object = heap.allocate([], [2])
+  for _ in 0..holds_between { heap.release(heap.hold(object)) }
+  if is_slot_reused { expect heap.word(heap.read(heap.hold(object)), 0) == 2 }
+  make_call(edit heap, call, copies[1], object)
+}
+
+test "a released handle panics, however many have been handed out since" {
+  (holds_between, is_slot_reused) = (each(0, 100_000), each(true, false))
+  use_released(none, holds_between, is_slot_reused)
+  sim.allow_panics(1)
+  call: HandleCall = each(:read, :repoint, :release)
+  expect tasks.isolated(
+    () => use_released(call, holds_between, is_slot_reused)
+  ) fails tasks.StopReport { .. }
+}
+
+fn use_in_other_heap(call: HandleCall?, other_count: Int) {
+  var heap = heap_with(1), other = heap_with(other_count)
+  handle = heap.hold(heap.allocate([], [1]))
+  object = other.allocate([], [1])
+  for _ in 0..other_count { _ = other.hold(object) }
+  make_call(edit other, call, handle, object)
+}
+
+test "a handle from another heap panics" {
+  other_count = each(0, 1)
+  use_in_other_heap(none, other_count)
+  sim.allow_panics(1)
+  call: HandleCall = each(:read, :repoint, :release)
+  expect tasks.isolated(() => use_in_other_heap(call, other_count)) fails tasks.StopReport { .. }
+}
+
+fn use_bad_address(call: HandleCall?, handle_count: Int, is_foreign: Bool) {
+  var heap = heap_with(handle_count), other = heap_with(1)
+  expired = heap.allocate([], [1])
+  handle = heap.hold(expired)
+  _ = heap.allocate([], [2])
+  _ = other.allocate([], [1])
+  foreign = other.allocate([], [2])
+  make_call(edit heap, call, handle, if is_foreign { foreign } else { expired })
+}
+
+test "an old address or another heap's can't be held, whether or not a handle is free" {
+  (handle_count, is_foreign) = (each(1, 2), each(true, false))
+  use_bad_address(none, handle_count, is_foreign)
+  sim.allow_panics(1)
+  call: HandleCall = each(:hold, :repoint)
+  expect tasks.isolated(
+    () => use_bad_address(call, handle_count, is_foreign)
+  ) fails tasks.StopReport { .. }
+}
+
+test "a handle can be the cursor at the back of a queue" {
+  var heap = heap_with(2)
+  first = heap.allocate([none], [1])
+  (front, back) = (heap.hold(first), heap.hold(first))
+  for number in u32(2)..=200 {
+    entry = heap.allocate([none], [number])
+    heap.set_link(heap.read(back), 0, entry)
+    heap.repoint(back, entry)
+    churn(edit heap, 50)
+  }
+
+  var entry = heap.read(front)
+  for number in 1..200 {
+    expect heap.word(entry, 0) == number
+    entry = try heap.link(entry, 0)
+  }
+
+  expect heap.word(entry, 0) == 200 and heap.link(entry, 0) is none and entry == heap.read(back)
+}
+
+test "a held link outlasts its allocation's refusals" {
+  var heap = heap_with(1)
+  title = heap.hold(heap.allocate([], [42]))
+  while grow_chain(edit heap) succeeds {}
+  expect heap.report().most_copied > 1024
+
+  heap.set_root(0, none)
+  var track: Ref? = none
+  for _ in 0..=321 {
+    track = heap.allocate([heap.read(title)], []) catch :full { continue }
+    break
+  }
+
+  expect heap.word(try heap.link(try track, 0), 0) == 42
+}
+
+test "5,000 handles raise the step bound as 5,000 roots would, and keep to it" {
+  expect CopyingHeap(no_handles).report().step_bound == 80
+  var heap = heap_with(5000)
+  expect heap.report().step_bound == 128
+
+  object = heap.allocate([], [7])
+  handles = List.filled_by(5000, _ => heap.hold(object))
+  churn(edit heap)
+  for handle in handles { expect heap.read(handle) == heap.read(handles[0]) }
+  expect (try heap.report().longest_call).steps <= 128
+}
+
+test "what released handles held is garbage" {
+  var heap = heap_with(100)
+  handles = List.filled_by(60, _ => heap.hold(heap.allocate_blank(0, 15)))
+  for handle in handles { heap.release(handle) }
+  for _ in 0..60 { grow_chain(edit heap) }
+  churn(edit heap)
+  expect heap.report().most_copied <= 964 and handle_counts(heap) == (0, 60)
+}
+
+test "what a repointed handle held is garbage" {
+  var heap = heap_with(1)
+  for _ in 0..60 { grow_chain(edit heap) }
+  handle = heap.hold(try heap.root(0))
+  heap.set_root(0, none)
+  heap.repoint(handle, heap.allocate([], []))
+  churn(edit heap)
+  expect heap.report().most_copied == 5
+}
+
+test "only a read that moves its object is recorded, and no call on a handle ends an address" {
+  var heap = heap_with(2)
+  handle = heap.hold(heap.allocate_blank(0, 15))
+  var newest = heap.allocate([], [7])
+  while heap.report().cycles_started == 0 { newest = heap.allocate([], [7]) }
+
+  other = heap.hold(newest)
+  heap.repoint(other, heap.read(other))
+  heap.release(other)
+  expect heap.report().longest_call == Call { kind: :allocate, steps: 16 }
+
+  expect heap.read(handle) != newest
+  expect heap.report().longest_call == Call { kind: :handle, steps: 17 }
+  expect heap.word(newest, 0) == 7 and heap.report().cycles_started == 1
+}
+
+test "a heap draws one random number when it's made, and none for its handles" {
+  var heap = heap_with(2)
+  handle = heap.hold(heap.allocate([], []))
+  churn(edit heap)
+  heap.repoint(handle, heap.read(handle))
+  heap.release(handle)
+  expect Random.bytes.calls.size == 1 and Random.below.calls.size == 0
+}
