@@ -225,6 +225,10 @@ type Twins {
   // Every Ref that the program has been given since its last allocation.
   held: List<Held> = [],
 
+  // The handles that are in use, in the plain heap's order.
+  handles: List<Handle> = [],
+  most_handles: Int = 0,
+
   // This is worked out from what each call did to the memory, and not from the heap's own count.
   longest_call: Call? = none,
 
@@ -285,6 +289,37 @@ fn Twins.link(edit self, object: Held, index: Int) -> Held? {
 fn Twins.set_root(edit self, index: Int, target: Held?) {
   @heap.set_root(index, target?.ref)
   @plain.roots[index] = target?.id
+}
+
+fn Twins.hold(edit self, object: Held) {
+  if @handles.size == @heap.pace.limits.handle_count {
+    expect @heap.hold(object.ref) fails OutOfHandles {}
+    return
+  }
+
+  @handles.push(@heap.hold(object.ref))
+  @plain.handles.push(object.id)
+  @most_handles = max(@most_handles, @handles.size)
+}
+
+fn Twins.read(edit self, index: Int) -> Held? {
+  before = @heap.halves.gap_start
+  ref = @heap.read(@handles[index])
+  if @heap.halves.gap_start > before {
+    @expect_reported(:handle, 1 + @heap.halves.gap_start - before)
+  }
+
+  @receive(ref, @plain.handles[index])
+}
+
+fn Twins.repoint(edit self, index: Int, object: Held) {
+  @heap.repoint(@handles[index], object.ref)
+  @plain.handles[index] = object.id
+}
+
+fn Twins.release(edit self, index: Int) {
+  @heap.release(@handles.remove(index))
+  _ = @plain.handles.remove(index)
 }
 
 // Returns none if the heap is full.
@@ -348,6 +383,10 @@ fn Twins.expect_same_objects(self) {
   stale = halves.half_bit
   var addresses = Map<Id, u32>(), pending = List<(u32, Id?)>()
   for index, id in @plain.roots { pending.push((space.root(index), id)) }
+  for index, id in @plain.handles {
+    pending.push((space.root(@heap.root_of(@handles[index])), some(id)))
+  }
+
   for each_held in @held {
     pending.push((space.link_to(each_held.ref.position), some(each_held.id)))
   }
@@ -375,10 +414,13 @@ fn Twins.expect_same_objects(self) {
   }
 
   expect Set.of(addresses.values()).size == addresses.size
+  report = @heap.report()
+  expect report.handles_in_use == @handles.size and report.most_handles_in_use == @most_handles
 }
 
 // Reads or writes something at random.
 fn Twins.touch(edit self, edit rng: random.Rng) {
+  if rng.chance(0.3) { @touch_handle(edit rng) }
   object = rng.choice(@held)
   target = if rng.chance(0.1) { none } else { rng.choice(@held) }
   if object is some(picked) and rng.chance(0.8) {
@@ -398,6 +440,21 @@ fn Twins.touch(edit self, edit rng: random.Rng) {
     }
   } else {
     _ = @root(rng.below(@plain.roots.size))
+  }
+}
+
+fn Twins.touch_handle(edit self, edit rng: random.Rng) {
+  object = rng.choice(@held)
+  if @handles.is_empty() or rng.chance(0.3) {
+    if object is some(picked) { @hold(picked) }
+    return
+  }
+
+  index = rng.below(@handles.size)
+  match rng.below(4) {
+    0 => @release(index)
+    1 => if object is some(picked) { @repoint(index, picked) }
+    else => _ = @read(index)
   }
 }
 
@@ -429,12 +486,13 @@ fn Twins.grow(edit self, edit rng: random.Rng, most_live: Int) -> Bool {
 }
 
 // A third of these have the smallest halves that are allowed, and some have objects that are too
-// large to be copied as a block.
+// large to be copied as a block. A third have no handles.
 fn random_limits(edit rng: random.Rng) -> Limits {
   largest_object = 1 + rng.below(if rng.chance(0.7) { 8 } else { 48 })
   live_limit = largest_object + rng.below(100)
   spare = 2 * largest_object + 2 + max(0, rng.below(90) - 30)
-  Limits { half_size: live_limit + spare, live_limit, largest_object, root_count: 1 + rng.below(5) }
+  (root_count, handle_count) = (1 + rng.below(5), max(0, rng.below(9) - 2))
+  Limits { half_size: live_limit + spare, live_limit, largest_object, root_count, handle_count }
 }
 
 test "within the limit, the heap acts like the plain one and refuses nothing" (seed: u64) {
@@ -465,6 +523,7 @@ test "over the limit, nothing is lost, and the heap recovers when data is droppe
   }
 
   for root in 0..limits.root_count { twins.set_root(root, none) }
+  while not twins.handles.is_empty() { twins.release(0) }
   twins.held.clear()
   var refusals = 0
   for _ in 0..most_refusals(limits) + 100 {
@@ -485,8 +544,9 @@ test "over the limit, nothing is lost, and the heap recovers when data is droppe
 // README.md's two cycles' worth of calls, by its formulas.
 fn most_refusals(limits: Limits) -> Int {
   room = (limits.half_size - limits.live_limit) / 2 - limits.largest_object
-  top_rate = (2 * limits.live_limit + limits.root_count).ceil_div(room)
-  two_cycles = 2 * (limits.root_count + limits.half_size + limits.live_limit)
+  roots = limits.root_count + limits.handle_count
+  top_rate = (2 * limits.live_limit + roots).ceil_div(room)
+  two_cycles = 2 * (roots + limits.half_size + limits.live_limit)
   1 + two_cycles / (top_rate * limits.largest_object)
 }
 
@@ -558,7 +618,8 @@ test "a heap that's filled to the last word can still be read and emptied" {
 test "a cycle ends in time with live data exactly at the limit" {
   spare = each(14..40)
   garbage_size = each(1..=6)
-  limits = Limits { ..small, half_size: 60 + spare, live_limit: 60, root_count: each(1, 50) }
+  (root_count, handle_count) = each((1, 0), (50, 0), (1, 49))
+  limits = Limits { ..small, half_size: 60 + spare, live_limit: 60, root_count, handle_count }
   var heap = CopyingHeap(limits), live = garbage_size
   for _ in 0..(60 - garbage_size) / 2 - 1 {
     heap.push_links(2)

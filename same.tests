@@ -1,9 +1,10 @@
 // Makes each call on both the real heap and the untuned one, and expects the same answers.
 import random
-import ./firsttouch { CopyingHeap, Limits, Ref }
+import ./firsttouch { CopyingHeap, Handle, Limits, OutOfHandles, Ref }
 import ./untuned { UntunedHeap }
 
-type Pair { heap: CopyingHeap, untuned: UntunedHeap }
+// `handles` has each handle that's in use, as each of the heaps knows it.
+type Pair { heap: CopyingHeap, untuned: UntunedHeap, handles: List<(Handle, Int)> = [] }
 
 // One object, as each of the heaps knows it.
 data Both { ref: Ref, address: Int }
@@ -62,6 +63,34 @@ fn Pair.set_word(edit self, object: Both, index: Int, value: u32) {
   @untuned.set_word(object.address, index, value)
 }
 
+fn Pair.hold(edit self, object: Both) {
+  untuned = @untuned.hold(object.address) catch _ {
+    expect @heap.hold(object.ref) fails OutOfHandles {}
+    return
+  }
+
+  @handles.push((@heap.hold(object.ref), untuned))
+}
+
+// Reads a handle at random, and may then repoint it or release it.
+fn Pair.use_handle(edit self, edit rng: random.Rng, object: Both?) {
+  if @handles.is_empty() { return }
+  index = rng.below(@handles.size)
+  (handle, untuned) = @handles[index]
+  if rng.chance(0.5) {
+    _ = @receive(@heap.read(handle), @untuned.read_handle(untuned))
+  }
+
+  if rng.chance(0.4) {
+    _ = @handles.remove(index)
+    @heap.release(handle)
+    @untuned.release(untuned)
+  } else if rng.chance(0.5) and object is some(target) {
+    @heap.repoint(handle, target.ref)
+    @untuned.repoint(untuned, target.address)
+  }
+}
+
 // Follows a few links at random from a root.
 fn Pair.wander(edit self, edit rng: random.Rng, root_count: Int) -> Both? {
   var object = try @root(rng.below(root_count))
@@ -78,7 +107,8 @@ test "random programs get the untuned heap's answers, within the limit and over 
   live_limit = rng.below(20 * largest_object)
   half_size = live_limit + 2 * largest_object + 2 + max(0, rng.below(40 * largest_object) - 20)
   root_count = 1 + rng.below(1 << rng.below(6))
-  var pair = Pair(Limits { half_size, live_limit, largest_object, root_count })
+  handle_count = each(0, 1 + rng.below(1 << rng.below(6)))
+  var pair = Pair(Limits { half_size, live_limit, largest_object, root_count, handle_count })
 
   // The rarer it is for a root to be cleared, the further the program goes over its limit.
   clearing = rng.float() * rng.float()
@@ -98,6 +128,8 @@ test "random programs get the untuned heap's answers, within the limit and over 
 
     if rng.chance(0.5) { pair.set_root(rng.below(root_count), object) }
     if rng.chance(clearing) { pair.set_root(rng.below(root_count), none) }
+    if rng.chance(0.3) and object is some(kept) { pair.hold(kept) }
+    if rng.chance(0.5) { pair.use_handle(edit rng, object) }
     other = pair.wander(edit rng, root_count) else continue
     (links, words) = (pair.heap.link_count(other.ref), pair.heap.word_count(other.ref))
     if links > 0 { pair.set_link(other, rng.below(links), object) }

@@ -1,7 +1,7 @@
 // The heap as it was before it was tuned, in one piece and without its claims. The real one has to
 // give the same answers, down to each refusal and each number in its report. So this shares none of
 // its code, and isn't to be made faster.
-import ./firsttouch { Call, CallKind, Limits, Refusal, Report }
+import ./firsttouch { Call, CallKind, Limits, OutOfHandles, Refusal, Report }
 
 const null = 0
 const first_root = 1
@@ -10,7 +10,8 @@ const first_root = 1
 const moved_bit = 1 << 31
 const size_unit = 1 << 16
 
-// Objects are known by their addresses, which the caller mustn't keep across an allocation.
+// Objects are known by their addresses, which the caller mustn't keep across an allocation. A
+// handle is the address of a root that comes after the numbered ones.
 pub type UntunedHeap {
   limits: Limits,
   low_room: Int,
@@ -27,12 +28,16 @@ pub type UntunedHeap {
   longest_call: Call = Call { kind: :allocate, steps: 0 },
   cycles_started: Int = 0,
   most_copied_earlier: Int = 0,
+
+  // The last of these is handed out next.
+  free_handles: List<Int>,
+  most_handles_in_use: Int = 0,
 }
 
 pub fn UntunedHeap.new(limits: Limits) -> UntunedHeap {
   low_room = (limits.half_size - limits.live_limit) / 2
-  most_work = max(1, limits.root_count + 2 * limits.live_limit)
-  to_start = first_root + limits.root_count
+  most_work = max(1, limits.root_count + limits.handle_count + 2 * limits.live_limit)
+  to_start = first_root + limits.root_count + limits.handle_count
   UntunedHeap {
     limits,
     low_room,
@@ -43,6 +48,7 @@ pub fn UntunedHeap.new(limits: Limits) -> UntunedHeap {
     gap_start: to_start,
     gap_end: to_start + limits.half_size,
     next_object: to_start,
+    free_handles: List.filled_by(limits.handle_count, n => to_start - 1 - n),
   }
 }
 
@@ -92,6 +98,22 @@ pub fn UntunedHeap.set_word(edit self, object: Int, index: Int, value: u32) {
   @memory[object + 1 + @link_count(object) + index] = value
 }
 
+pub fn UntunedHeap.hold(edit self, object: Int) -> Int fails OutOfHandles {
+  handle = @free_handles.pop() else fail OutOfHandles {}
+  @repoint(handle, object)
+  @most_handles_in_use = max(@most_handles_in_use, @handles_in_use())
+  handle
+}
+
+pub fn UntunedHeap.read_handle(edit self, handle: Int) -> Int? { @read(handle, :handle) }
+
+pub fn UntunedHeap.repoint(edit self, handle: Int, object: Int) { @memory[handle] = u32(object) }
+
+pub fn UntunedHeap.release(edit self, handle: Int) {
+  @memory[handle] = u32(null)
+  @free_handles.push(handle)
+}
+
 pub fn UntunedHeap.link_count(self, object: Int) -> Int { Int(@memory[object]) % size_unit }
 
 pub fn UntunedHeap.word_count(self, object: Int) -> Int {
@@ -104,8 +126,12 @@ pub fn UntunedHeap.report(self) -> Report {
     step_bound: (@top_rate + 3) * @limits.largest_object,
     cycles_started: @cycles_started,
     most_copied: max(@most_copied_earlier, @copied()),
+    handles_in_use: @handles_in_use(),
+    most_handles_in_use: @most_handles_in_use,
   }
 }
+
+fn UntunedHeap.handles_in_use(self) -> Int { @limits.handle_count - @free_handles.size }
 
 fn UntunedHeap.size_of(self, object: Int) -> Int { Int(@memory[object]) / size_unit }
 
@@ -160,7 +186,7 @@ fn UntunedHeap.flip(edit self) {
   @from_used = @limits.half_size - (@gap_end - @gap_start)
   (@to_start, @from_start) = (@from_start, @to_start)
   (@gap_start, @gap_end) = (@to_start, @to_start + @limits.half_size)
-  (@next_link, @links_end) = (first_root, first_root + @limits.root_count)
+  (@next_link, @links_end) = (first_root, first_root + @limits.root_count + @limits.handle_count)
   @next_object = @to_start
 }
 
