@@ -12,6 +12,7 @@ pub module
 part promises, proofs/calls
 
 import clock
+import cost
 import ./halves { Halves, Position, null }
 import ./handles { Handles }
 import ./header
@@ -132,6 +133,7 @@ pub unique type CopyingHeap {
       and @max_effort() == (old self).max_effort()
       and if (old self).is_sound() { @is_sound() }
   }
+  claim every pub method except [hold, repoint, release] { @keeps_handles_of(old self) }
 
 // Takes all the memory that the heap will ever use. This is the one call that isn't short, so make
 // it before the sound starts. Every root starts as none, and no handle is in use.
@@ -144,6 +146,9 @@ pub fn CopyingHeap.new(limits: Limits) -> CopyingHeap fails BadLimits uses Rando
       and result.most_to_copy() == 0
       and result.backlog() == 0
       and result.longest() is none
+      and result.has_true_handles()
+      and result.handles_in_use() == 0
+      and result.most_handles_in_use() == 0
   }
 
   // Given enough room, the longest call doesn't grow with the data or the roots.
@@ -386,6 +391,20 @@ pub fn CopyingHeap.word_count(self, object: Ref) -> Int {
 // Each call gives a new handle, even for an object that's held already. It fails, and changes
 // nothing, if the limits' `handle_count` are in use.
 pub inline fn CopyingHeap.hold(edit self, object: Ref) -> Handle fails OutOfHandles {
+  spec before = old self
+  spec is_proper = before.is_intact() and before.has_true_handles() and before.is_own(object)
+  claim if is_proper and succeeds {
+    @has_put(result, before.id_of(object), before) and not before.has_handed_out(result)
+  }
+
+  claim if succeeds { @has_counted(1, before) }
+  claim if before.is_sound() { fails == (before.handles_in_use() == @limits().handle_count) }
+  claim if fails { identical(self, before) }
+  claim before.accepts(object)
+  claim cost.steps() <= 10
+  claim never allocates
+  claim never frees
+
   // The Ref is checked even if there turns out to be no handle.
   _ = @unexpired(object)
   handle = @handles.hand_out()
@@ -395,16 +414,40 @@ pub inline fn CopyingHeap.hold(edit self, object: Ref) -> Handle fails OutOfHand
 
 // Gives the object's present address, through the barrier.
 pub inline fn CopyingHeap.read(edit self, handle: Handle) -> Ref {
+  spec before = old self
+  claim if before.is_intact() { @has_read(before.held_by(handle), :handle, result, before) }
+  claim @is_read_from(result, @halves.roots[@halves.root_count + handles.slot(handle)])
+  claim before.has_handle(handle)
+  claim never allocates
+  claim never frees
+
   @read_root(@root_of(handle), :handle) else halves.corrupt()
 }
 
 // Makes the handle, and so each copy of it, hold another object.
 pub inline fn CopyingHeap.repoint(edit self, handle: Handle, object: Ref) {
+  spec before = old self
+  spec is_proper = before.is_intact() and before.has_true_handles() and before.is_own(object)
+  claim if is_proper { @has_put(handle, before.id_of(object), before) }
+  claim @has_counted(0, before)
+  claim before.has_handle(handle) and before.accepts(object)
+  claim cost.steps() <= 10
+  claim never allocates
+  claim never frees
+
   @write_root(@root_of(handle), object)
 }
 
 // Ends the handle and each copy of it, which makes room for another.
 pub inline fn CopyingHeap.release(edit self, handle: Handle) {
+  spec before = old self
+  claim if before.is_intact() and before.has_true_handles() { @has_put(handle, none, before) }
+  claim @has_counted(-1, before)
+  claim before.has_handle(handle) and not @has_handle(handle)
+  claim cost.steps() <= 10
+  claim never allocates
+  claim never frees
+
   @write_root(@root_of(handle), none)
   @handles.release(handle)
 }
@@ -414,6 +457,8 @@ pub fn CopyingHeap.report(self) -> Report {
   claim result.step_bound == (@pace.top_rate + 3) * @limits().largest_object
   claim result.longest_call == @longest()
   claim if @is_intact() { result.most_copied <= @most_to_copy() }
+  claim result.handles_in_use == @handles_in_use()
+    and result.most_handles_in_use == @most_handles_in_use()
   claim @is_within_limit() == (result.most_copied <= @limits().live_limit)
   claim never allocates
   claim never frees

@@ -32,11 +32,25 @@ pub type Handles {
   pub readonly in_use: Size = 0,
   pub readonly most_in_use: Size = 0,
 }
+  claim @in_use <= @most_in_use <= @serials.size == @vacant_slots.size
+  claim @in_use == @serials.count(serial => serial != vacant)
+  claim every serial in @serials { vacant <= serial < @next_serial }
+  claim every at in @in_use..@vacant_slots.size {
+    @vacant_slots[at] < @serials.size and @serials[@vacant_slots[at]] == vacant
+  }
+  claim every a in @in_use..@vacant_slots.size {
+    every b in @in_use..a { @vacant_slots[a] != @vacant_slots[b] }
+  }
 
 // Handles from two tables only pass for each other if their serial numbers meet, so start each
 // table at a random one.
 pub fn Handles.new(count: Position, first_serial: Int) -> Handles {
   require first_serial >= 0
+  claim result.count() == count and result.in_use == 0 and result.most_in_use == 0
+  claim every slot in 0..count { result.is_vacant(slot) }
+
+  // The system may put off supplying a page of zeros until it's used.
+  claim not result.serials.has(0) and every at in 1..count { result.vacant_slots[at] != 0 }
 
   Handles {
     serials: List.filled(count, vacant),
@@ -46,6 +60,16 @@ pub fn Handles.new(count: Position, first_serial: Int) -> Handles {
 }
 
 pub inline fn Handles.hand_out(edit self) -> Handle fails OutOfHandles {
+  claim fails == (old @in_use == @count())
+  claim if fails { identical(self, old self) }
+  claim if succeeds {
+    @has(result)
+      and (old self).is_vacant(result.slot)
+      and not (old self).has_handed_out(result)
+      and @differs_only_at(result.slot, old self)
+      and @in_use == old @in_use + 1
+  }
+
   if @in_use == @vacant_slots.size { fail OutOfHandles {} }
 
   handle = Handle { slot: @vacant_slots[@in_use], serial: @next_serial }
@@ -57,6 +81,9 @@ pub inline fn Handles.hand_out(edit self) -> Handle fails OutOfHandles {
 }
 
 pub inline fn Handles.release(edit self, handle: Handle) {
+  claim (old self).has(handle) and @is_vacant(handle.slot)
+  claim @differs_only_at(handle.slot, old self) and @in_use == old @in_use - 1
+
   slot = @slot_of(handle)
   @serials[slot] = vacant
   @in_use -= 1
@@ -74,3 +101,21 @@ pub inline fn Handles.has(self, handle: Handle) -> Bool {
 }
 
 fn released() -> never { panic("a Handle has been released, or is from another heap") }
+
+// The rest are the terms of the claims.
+
+pub spec fn Handles.count(self) -> Int { @serials.size }
+
+pub spec fn slot(handle: Handle) -> Int { handle.slot }
+
+pub spec fn Handles.is_vacant(self, slot: Int) -> Bool { @serials.get(slot) == vacant }
+
+// The handle's serial number has been used, so no later handle can be the same as it.
+pub spec fn Handles.has_handed_out(self, handle: Handle) -> Bool { handle.serial < @next_serial }
+
+spec fn Handles.differs_only_at(self, slot: Int, earlier: Handles) -> Bool {
+  @serials.size == earlier.serials.size
+    and (every at in 0..@serials.size { at == slot or @serials[at] == earlier.serials[at] })
+    and @next_serial >= earlier.next_serial
+    and @most_in_use == max(earlier.most_in_use, @in_use)
+}

@@ -3,6 +3,8 @@
 
 // An object's id is its index in `objects`, and a link is an id or none.
 pub spec data Object { links: List<Int?>, words: List<u32> }
+
+// A handle is one of the roots, which is none while it isn't in use.
 pub spec data Model { roots: List<Int?>, objects: List<Object> }
 
 pub spec fn Object.blank(link_count: Int, word_count: Int) -> Object {

@@ -11,6 +11,7 @@ spec fn CopyingHeap.is_sound_with(self, room: Int) -> Bool {
   @halves.to.size == @pace.limits.half_size
     and @halves.roots.size == @pace.limits.root_count + @pace.limits.handle_count
     and @halves.root_count == @pace.limits.root_count
+    and @handles.count() == @pace.limits.handle_count
     and @halves.largest_object == @pace.limits.largest_object
     and 0 <= @longest_call.steps <= @step_bound()
     and @has_true_shortcuts()
@@ -62,7 +63,8 @@ spec fn CopyingHeap.work_left_within_limit(self) -> Int {
   @halves.unscanned() + 2 * (@pace.limits.live_limit - @halves.copied())
 }
 
-// The objects and roots that the program has written, as if nothing had ever moved.
+// The objects and roots that the program has written, as if nothing had ever moved. The handles'
+// roots come after the numbered ones.
 internal spec fn CopyingHeap.model(self) -> Model { @halves.ledger.model }
 
 // The memory holds the model. This is true of a new heap, and after every call whose Refs are its
@@ -102,7 +104,48 @@ internal spec fn CopyingHeap.object_of(self, links: [Ref?], words: [u32]) -> mod
   model.Object { links: links.map(link => @target_of(link)), words }
 }
 
-// The words that can be reached from the roots, or from the object that's just been allocated.
+// The handle is in use. A call that's given any other doesn't return.
+internal spec fn CopyingHeap.has_handle(self, handle: Handle) -> Bool { @handles.has(handle) }
+
+// No later hold can give this handle.
+internal spec fn CopyingHeap.has_handed_out(self, handle: Handle) -> Bool {
+  @handles.has_handed_out(handle)
+}
+
+internal spec fn CopyingHeap.handles_in_use(self) -> Int { @handles.in_use }
+
+internal spec fn CopyingHeap.most_handles_in_use(self) -> Int { @handles.most_in_use }
+
+// Which of the model's objects a handle holds, or none if it isn't in use.
+internal spec fn CopyingHeap.held_by(self, handle: Handle) -> Int? {
+  if @has_handle(handle) { @held_in(handles.slot(handle)) } else { none }
+}
+
+spec fn CopyingHeap.held_in(self, slot: Int) -> Int? {
+  @model().roots.get(@halves.root_count + slot) else none
+}
+
+// A handle that's in use has an object, and a vacant slot keeps nothing alive.
+internal spec fn CopyingHeap.has_true_handles(self) -> Bool {
+  @model().roots.size == @halves.root_count + @handles.count()
+    and every slot in 0..@handles.count() { (@held_in(slot) is none) == @handles.is_vacant(slot) }
+}
+
+// The same handles are in use, and hold the same objects.
+spec fn CopyingHeap.keeps_handles_of(self, earlier: CopyingHeap) -> Bool {
+  identical(@handles, earlier.handles)
+    and @halves.root_count == earlier.halves.root_count
+    and @model().roots.size == earlier.model().roots.size
+    and every slot in 0..@handles.count() { @held_in(slot) == earlier.held_in(slot) }
+}
+
+spec fn CopyingHeap.has_counted(self, change: Int, earlier: CopyingHeap) -> Bool {
+  @handles_in_use() == earlier.handles_in_use() + change
+    and @most_handles_in_use() == max(earlier.most_handles_in_use(), @handles_in_use())
+}
+
+// The words that can be reached from the roots, the handles or the object that's just been
+// allocated.
 internal spec fn CopyingHeap.live_size(self, newest: Ref?) -> Int {
   @model().live_size(@target_of(newest))
 }
@@ -170,21 +213,36 @@ spec fn CopyingHeap.has_recorded_read(
   @has_recorded(kind, if copied > 0 { 1 + copied } else { 0 }, earlier)
 }
 
-// A read or a write doesn't end any Ref, or set the collector back.
+// A read or a write doesn't end any Ref, start or end a cycle, or set the collector back.
 spec fn CopyingHeap.is_in_same_cycle_as(self, earlier: CopyingHeap) -> Bool {
   @is_intact()
     and @keeps_refs_of(earlier)
+    and @cycles_started == earlier.cycles_started
+    and @halves.is_collecting() == earlier.halves.is_collecting()
     and @most_to_copy() == earlier.most_to_copy()
     and @backlog() <= earlier.backlog()
 }
 
-// These four say what each kind of call has done, given the heap as it was before.
+// These five say what each kind of call has done, given the heap as it was before.
 
 spec fn CopyingHeap.has_written(self, written: Model, earlier: CopyingHeap) -> Bool {
   @is_in_same_cycle_as(earlier)
     and @model() == written
     and @steps_since(earlier) == 0
     and @longest_call == earlier.longest_call
+}
+
+// A hold, a repoint or a release writes its own handle's root, and disturbs no other handle.
+spec fn CopyingHeap.has_put(self, handle: Handle, target: Int?, earlier: CopyingHeap) -> Bool {
+  index = @halves.root_count + handles.slot(handle)
+  @has_written(earlier.model().with_root(index, target), earlier)
+    and @has_true_handles()
+    and @held_by(handle) == target
+    and @has_handed_out(handle)
+    and every other: Handle {
+      (identical(other, handle) or @held_by(other) == earlier.held_by(other))
+        and if earlier.has_handed_out(other) { @has_handed_out(other) }
+    }
 }
 
 spec fn CopyingHeap.has_read(
