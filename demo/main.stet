@@ -1,5 +1,5 @@
-// An audio guide's day. In each gallery it builds a menu of tracks, the visitor queues a few, and
-// they play while the old menus are collected.
+// An audio guide's day. In each gallery it builds nested menus of tracks, the visitor queues a few,
+// and they play while the old menus are collected.
 import firsttouch { CopyingHeap, Limits, Ref }
 
 // The heap's roots.
@@ -7,8 +7,12 @@ const menu_root = 0
 const queue_front = 1
 const queue_back = 2
 
-// A menu is a link to each of its tracks. A track has two words of data.
-const tracks_per_menu = 12
+// A menu is a link to each of its entries. A gallery has two rooms, a room has two walls, and a
+// wall has three tracks.
+const menu_widths = [2, 2, 3]
+const tracks_per_gallery = 12
+
+// A track has two words of data.
 const stop_word = 0
 const seconds_word = 1
 
@@ -16,20 +20,42 @@ const seconds_word = 1
 const track_link = 0
 const next_link = 1
 
-fn menu(edit heap: CopyingHeap) -> Ref { heap.root(menu_root) else panic("no menu has been built") }
+// Builds the menu at this level, and all that's below it. Each level holds its own menu while the
+// next one allocates, so none of them needs a root.
+fn build_menu(edit heap: CopyingHeap, gallery: Int, level: Int = 0, number: Int = 0) -> Ref {
+  decreases menu_widths.size - level
 
-fn build_menu(edit heap: CopyingHeap, gallery: Int) {
-  heap.set_root(menu_root, heap.allocate_blank(link_count: tracks_per_menu, word_count: 0))
-  for row in 0..tracks_per_menu {
-    track = heap.allocate([], [u32(gallery * 100 + row), u32(45 + 10 * row)])
+  width = menu_widths.get(level) else return build_track(edit heap, gallery, row: number)
+  menu = heap.hold(heap.allocate_blank(link_count: width, word_count: 0))
+  for index in 0..width {
+    entry = build_menu(edit heap, gallery, level + 1, number * width + index)
 
-    // That allocation may have moved the menu, so it's read from its root again.
-    heap.set_link(menu(edit heap), row, track)
+    // Building the entry may have moved the menu, so it's read from its handle again.
+    heap.set_link(heap.read(menu), index, entry)
   }
+
+  built = heap.read(menu)
+  heap.release(menu)
+  built
+}
+
+fn build_track(edit heap: CopyingHeap, gallery: Int, row: Int) -> Ref {
+  heap.allocate([], [u32(gallery * 100 + row), u32(45 + 10 * row)])
+}
+
+// Rows number a gallery's tracks in order, across all of its menus.
+fn track_in_row(edit heap: CopyingHeap, row: Int) -> Ref? {
+  var entry = try heap.root(menu_root), rows_below = tracks_per_gallery
+  for width in menu_widths {
+    rows_below /= width
+    entry = try heap.link(entry, row / rows_below % width)
+  }
+
+  entry
 }
 
 fn enqueue(edit heap: CopyingHeap, row: Int) {
-  track = heap.link(menu(edit heap), row)
+  track = track_in_row(edit heap, row)
   entry = heap.allocate([track, none], [])
   if heap.root(queue_back) is some(back) {
     heap.set_link(back, next_link, entry)
@@ -51,20 +77,27 @@ fn dequeue(edit heap: CopyingHeap) -> Ref? {
 
 // The menu and the queue reach a track by different links, and those always compare equal.
 fn row_of(edit heap: CopyingHeap, track: Ref) -> Int? {
-  for row in 0..tracks_per_menu {
-    if heap.link(menu(edit heap), row) == track { return row }
+  for row in 0..tracks_per_gallery {
+    if track_in_row(edit heap, row) == track { return row }
   }
 
   none
 }
 
 fn main() {
-  limits = Limits { half_size: 512, live_limit: 128, largest_object: 16, root_count: 3 }
+  limits = Limits {
+    half_size: 512,
+    live_limit: 128,
+    largest_object: 16,
+    root_count: 3,
+    handle_count: menu_widths.size,
+  }
+
   var heap = CopyingHeap(limits)
   for visit in 0..1000 {
-    build_menu(edit heap, gallery: 1 + visit % 9)
+    heap.set_root(menu_root, build_menu(edit heap, gallery: 1 + visit % 9))
     for choice in 0..3 {
-      enqueue(edit heap, row: (visit + 5 * choice) % tracks_per_menu)
+      enqueue(edit heap, row: (visit + 5 * choice) % tracks_per_gallery)
     }
 
     while dequeue(edit heap) is some(track) {
@@ -78,6 +111,7 @@ fn main() {
 
   report = heap.report()
   Console.print("{report.cycles_started} cycles, which copied at most {report.most_copied} words")
+  Console.print("{report.handles_in_use} handles in use, and {report.most_handles_in_use} at most")
   if report.longest_call is some(call) {
     Console.print(
       "Longest call: {call.kind.name}, {call.steps} steps of {report.step_bound} allowed"

@@ -1,6 +1,6 @@
 import system { FakeLog, FakeStdout }
 
-test "the guide plays the right tracks on its last visit, 199 cycles later" {
+test "the guide plays the right tracks on its last visit, 332 cycles later" {
   var stdout = FakeStdout.new()
   code = with Console = edit stdout, Log = FakeLog.new() { main() }
   expect code == 0
@@ -11,7 +11,8 @@ test "the guide plays the right tracks on its last visit, 199 cycles later" {
     "Visit 999: stop 103, menu row 3, 75 s",
     "Visit 999: stop 108, menu row 8, 125 s",
     "Visit 999: stop 101, menu row 1, 55 s",
-    "199 cycles, which copied at most 31 words",
-    "Longest call: root, 14 steps of 80 allowed",
+    "332 cycles, which copied at most 113 words",
+    "0 handles in use, and 3 at most",
+    "Longest call: allocate, 15 steps of 80 allowed",
   ]
 }
