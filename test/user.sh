@@ -1,0 +1,40 @@
+#!/bin/sh
+# Uses the package from another one. README.md's examples have to run there, and handles mustn't be
+# comparable, which the compiler only enforces between packages.
+set -e
+package=$PWD
+user=$(mktemp -d)
+trap 'rm -rf "$user"' EXIT
+cd "$user"
+mkdir src
+head -1 "$package/package.stet" > package.stet
+stet add "$package" museum/firsttouch
+echo '  may use Random' >> package.stet
+
+example() {
+  awk -v n="$1" '/^```$/ { on = 0 } on { print } /^```stet/ { on = ++seen == n }' "$package/README.md"
+}
+
+example 1 > src/main.stet
+stet run src/main.stet > out.txt
+diff - out.txt <<END
+track 3
+track 2
+track 1
+the longest call took 3 steps of 80 allowed
+END
+
+example 2 > src/main.stet
+stet run src/main.stet > out.txt
+diff - out.txt <<END
+90 seconds
+0 handles in use
+END
+
+cat > src/main.stet <<END
+import museum/firsttouch { Handle }
+
+pub fn is_same(a: Handle, b: Handle) -> Bool { a == b }
+END
+if stet check src/main.stet > out.txt 2>&1; then exit 1; fi
+grep -q not-comparable out.txt
