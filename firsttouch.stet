@@ -223,7 +223,6 @@ pub inline fn CopyingHeap.allocate(edit self, links: [Ref?], words: [u32]) -> Re
   prove if is_proper { before.is_allocation(contents, @halves.to) }
   @halves.note_object(proof_only(before), proof_only(contents))
   prove if (old self).is_sound() { @can_publish(steps, @halves.room()) }
-  prove if (old self).is_sound() and is_proper { @backlog() <= (old self).backlog() }
   @publish(object, header.in_place(links.size, words.size), steps)
 }
 

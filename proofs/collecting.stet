@@ -204,6 +204,8 @@ pub proof fn scan_stale_link(
     holder = now.owner(now.next_link)
     at = now.place(holder).to
     index = now.next_link - at - 1
+
+    // The scan is at one of the holder's links, so the model has a target for it.
     read_next_link(now)
     target = now.model.object(holder).links[index]
 
