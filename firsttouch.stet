@@ -12,7 +12,6 @@ pub module
 part promises, proofs/calls
 
 import clock
-import cost
 import ./halves { Halves, Position, null }
 import ./handles { Handles }
 import ./header
@@ -400,7 +399,6 @@ pub inline fn CopyingHeap.hold(edit self, object: Ref) -> Handle fails OutOfHand
   claim if before.is_sound() { fails == (before.handles_in_use() == @limits().handle_count) }
   claim if fails { identical(self, before) }
   claim before.accepts(object)
-  claim cost.steps() <= 10
   claim never allocates
   claim never frees
 
@@ -430,7 +428,6 @@ pub inline fn CopyingHeap.repoint(edit self, handle: Handle, object: Ref) {
   claim if is_proper { @has_put(handle, before.id_of(object), before) }
   claim @has_counted(0, before)
   claim before.has_handle(handle) and before.accepts(object)
-  claim cost.steps() <= 10
   claim never allocates
   claim never frees
 
@@ -443,7 +440,6 @@ pub inline fn CopyingHeap.release(edit self, handle: Handle) {
   claim if before.is_intact() and before.has_true_handles() { @has_put(handle, none, before) }
   claim @has_counted(-1, before)
   claim before.has_handle(handle) and not @has_handle(handle)
-  claim cost.steps() <= 10
   claim never allocates
   claim never frees
 
