@@ -11,8 +11,10 @@ None.
 5. While my live data, which includes all that my handles lead to, stays within the limit that I declared, no allocation is refused for lack of room.
 6. If I go over the limit and then come back within it, allocations work again after two cycles' worth of refusals at most.
 7. The longest call that's reported is the longest that I made.
-8. Until I release it, a handle gives me the object that I last put in it, with all that it leads to as I last wrote it, even over the limit.
+8. Until I release it, by itself or with all the rest, a handle gives me the object that I last put in it, with all that it leads to as I last wrote it, even over the limit.
 9. A released handle never gives me an object, and never disturbs another handle.
+10. After I release all, no handle that I was given before gives me an object, or disturbs a handle that I'm given later.
+11. Releasing all changes nothing that I can reach from a root.
 
 ## Other rules
 - Calls are measured in steps, and not in time.
@@ -25,5 +27,5 @@ None.
 - Of two calls that tie for the longest, the report names the first.
 - Each handle that I declare counts as one more root in the step bound, the advised half and the most refusals, whether or not it's in use. No root's number reaches a handle.
 - A hold that finds every handle in use fails with a reason that no allocation gives, and changes nothing. It checks its address first.
-- Hold, repoint and release take a fixed time, and aren't recorded. A handle's read that moves its object is counted as a root's is, under its own name.
+- Hold, repoint, release and release all take a fixed time, however many handles are declared or in use, and aren't recorded. A handle's read that moves its object is counted as a root's is, under its own name.
 - A handle from another heap is refused as surely as an address is.
