@@ -3,6 +3,9 @@
 //
 // Slots are reused, but serial numbers never are. So a handle that has been released can't pass for
 // the one that has taken its slot.
+//
+// Slots are opened in order, as they're needed. Releasing all handles just closes them again, which
+// takes a fixed time however many there are. What's left in a closed slot is never read.
 import ./halves { Position }
 
 // Keeps an object alive, and finds it again after any number of allocations. Copies of a handle are
@@ -23,22 +26,26 @@ pub OutOfHandles is Shown {
 }
 
 pub type Handles {
-  // The serial number of each slot's handle.
+  // The serial number of each open slot's handle.
   serials: List<Int>,
 
-  // A stack that grows downward. The vacant slots are vacant_slots[in_use..].
+  // The first open_slots are open, and the rest are closed.
+  pub readonly open_slots: Size = 0,
+
+  // A stack that grows downward. The open slots that are vacant are
+  // vacant_slots[in_use..open_slots].
   vacant_slots: List<u32>,
   next_serial: Serial,
   pub readonly in_use: Size = 0,
   pub readonly most_in_use: Size = 0,
 }
-  claim @in_use <= @most_in_use <= @serials.size == @vacant_slots.size
-  claim @in_use == @serials.count(serial => serial != vacant)
+  claim @in_use <= @open_slots <= @most_in_use <= @serials.size == @vacant_slots.size
+  claim @in_use == @serials[..@open_slots].count(serial => serial != vacant)
   claim every serial in @serials { vacant <= serial < @next_serial }
-  claim every at in @in_use..@vacant_slots.size {
-    @vacant_slots[at] < @serials.size and @serials[@vacant_slots[at]] == vacant
+  claim every at in @in_use..@open_slots {
+    @vacant_slots[at] < @open_slots and @serials[@vacant_slots[at]] == vacant
   }
-  claim every a in @in_use..@vacant_slots.size {
+  claim every a in @in_use..@open_slots {
     every b in @in_use..a { @vacant_slots[a] != @vacant_slots[b] }
   }
 
@@ -70,13 +77,17 @@ pub inline fn Handles.hand_out(edit self) -> Handle fails OutOfHandles {
       and @in_use == old @in_use + 1
   }
 
-  if @in_use == @vacant_slots.size { fail OutOfHandles {} }
+  if @in_use == @open_slots {
+    if @open_slots == @vacant_slots.size { fail OutOfHandles {} }
+    @vacant_slots[@in_use] = u32(@open_slots)
+    @open_slots += 1
+    @most_in_use = max(@most_in_use, @open_slots)
+  }
 
   handle = Handle { slot: @vacant_slots[@in_use], serial: @next_serial }
   @serials[handle.slot] = handle.serial
   @next_serial += 1
   @in_use += 1
-  @most_in_use = max(@most_in_use, @in_use)
   handle
 }
 
@@ -90,6 +101,13 @@ pub inline fn Handles.release(edit self, handle: Handle) {
   @vacant_slots[@in_use] = u32(slot)
 }
 
+// Returns the number that were in use.
+pub inline fn Handles.release_all(edit self) -> Size {
+  released_count = @in_use
+  (@in_use, @open_slots) = (0, 0)
+  released_count
+}
+
 // Tests the program's handle.
 pub inline fn Handles.slot_of(self, handle: Handle) -> Position {
   if not @has(handle) { released() }
@@ -97,7 +115,7 @@ pub inline fn Handles.slot_of(self, handle: Handle) -> Position {
 }
 
 pub inline fn Handles.has(self, handle: Handle) -> Bool {
-  handle.slot < @serials.size and @serials[handle.slot] == handle.serial
+  handle.slot < @open_slots and @serials[handle.slot] == handle.serial
 }
 
 fn released() -> never { panic("a Handle has been released, or is from another heap") }
@@ -108,14 +126,18 @@ pub spec fn Handles.count(self) -> Int { @serials.size }
 
 pub spec fn slot(handle: Handle) -> Int { handle.slot }
 
-pub spec fn Handles.is_vacant(self, slot: Int) -> Bool { @serials.get(slot) == vacant }
+pub spec fn Handles.is_vacant(self, slot: Int) -> Bool { @serial_in(slot) == vacant }
+
+spec fn Handles.serial_in(self, slot: Int) -> Int {
+  if 0 <= slot < @open_slots { @serials[slot] } else { vacant }
+}
 
 // The handle's serial number has been used, so no later handle can be the same as it.
 pub spec fn Handles.has_handed_out(self, handle: Handle) -> Bool { handle.serial < @next_serial }
 
 spec fn Handles.differs_only_at(self, slot: Int, earlier: Handles) -> Bool {
   @serials.size == earlier.serials.size
-    and (every at in 0..@serials.size { at == slot or @serials[at] == earlier.serials[at] })
+    and (every at in 0..@serials.size { at == slot or @serial_in(at) == earlier.serial_in(at) })
     and @next_serial >= earlier.next_serial
     and @most_in_use == max(earlier.most_in_use, @in_use)
 }

@@ -15,25 +15,45 @@ test "a handle from a larger table isn't in use, though its serial number is" {
   expect not small.has(large.hand_out()) and not small.has(large.hand_out())
 }
 
+test "releasing all ends every handle, whether or not its slot has been reused" {
+  var table = Handles(count: 3, first_serial: 0)
+  earlier = List.filled_by(3, _ => table.hand_out())
+  table.release(earlier[each(0..3)])
+  expect table.release_all() == 2
+
+  for slot in 0..3 {
+    expect not earlier.any(handle => table.has(handle))
+    expect table.slot_of(table.hand_out()) == slot
+  }
+
+  expect not earlier.any(handle => table.has(handle))
+  expect table.hand_out() fails OutOfHandles {}
+}
+
 // A step either hands one out, or releases one of those that are in use.
-test "handles can be released in any order" (steps: List<u8?>) {
+test "handles can be released in any order, or all at once" (first: List<u8?>, second: List<u8?>) {
   count = each(0, 1, 5)
-  var table = Handles(count, first_serial: 0), most = 0
-  var in_use = List<Handle>(), ended = List<Handle>()
-  for step in steps {
-    if step is some(choice) and not in_use.is_empty() {
-      handle = in_use.remove(Int(choice) % in_use.size)
-      table.release(handle)
-      ended.push(handle)
-    } else if in_use.size < count {
-      in_use.push(table.hand_out())
-    } else {
-      expect table.hand_out() fails OutOfHandles {}
+  var table = Handles(count, first_serial: 0), most = 0, ended = List<Handle>()
+  for steps in [first, second, first] {
+    var in_use = List<Handle>()
+    for step in steps {
+      if step is some(choice) and not in_use.is_empty() {
+        handle = in_use.remove(Int(choice) % in_use.size)
+        table.release(handle)
+        ended.push(handle)
+      } else if in_use.size < count {
+        in_use.push(table.hand_out())
+      } else {
+        expect table.hand_out() fails OutOfHandles {}
+      }
+
+      most = max(most, in_use.size)
+      expect table.in_use == in_use.size and table.most_in_use == most
+      expect Set.of(in_use.map(handle => table.slot_of(handle))).size == in_use.size
+      expect not ended.any(handle => table.has(handle))
     }
 
-    most = max(most, in_use.size)
-    expect table.in_use == in_use.size and table.most_in_use == most
-    expect Set.of(in_use.map(handle => table.slot_of(handle))).size == in_use.size
-    expect not ended.any(handle => table.has(handle))
+    expect table.release_all() == in_use.size
+    ended.append(in_use)
   }
 }
