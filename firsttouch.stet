@@ -405,7 +405,9 @@ pub inline fn CopyingHeap.hold(edit self, object: Ref) -> Handle fails OutOfHand
   // The Ref is checked even if there turns out to be no handle.
   _ = @unexpired(object)
   handle = @handles.hand_out()
-  @write_root(@root_of(handle), object)
+  index = @root_of(handle)
+  if index == @halves.open_roots { @halves.open_root() }
+  @write_root(index, object)
   handle
 }
 

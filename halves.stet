@@ -39,6 +39,9 @@ pub type Halves {
   // The first root_count are those that the program numbers. Each of the rest belongs to a handle.
   pub readonly roots: List<u32>,
   pub readonly root_count: Position,
+
+  // The roots from here on are closed. They count as null, whatever was left in them.
+  pub readonly open_roots: Position,
   pub readonly to_half: Half = 0,
 
   // The words that objects, live or not, took up when the from-space was left.
@@ -57,7 +60,7 @@ pub type Halves {
 
   // What the memory stands for, which layout.stet explains.
   pub readonly ledger: ProofOnly<Ledger>,
-} where gap_end <= to.size and root_count <= roots.size
+} where gap_end <= to.size and root_count <= open_roots <= roots.size
   claim @next_object <= @gap_start <= @gap_end and @next_link <= @links_end
   claim @from.size == @to.size <= max_address
 
@@ -85,6 +88,7 @@ pub fn Halves.new(
     largest_object,
     roots: List.filled(root_count + handle_count, null),
     root_count,
+    open_roots: root_count,
     gap_end: half_size,
     ledger: proof_only(
       Ledger {
@@ -164,16 +168,27 @@ pub inline fn Halves.numbered_root(self, index: Int) -> Int {
 }
 
 pub inline fn Halves.root(self, index: Int) -> u32 {
-  require 0 <= index < @roots.size
+  require 0 <= index < @open_roots
 
   @roots[index]
 }
 
 pub inline fn Halves.set_root(edit self, index: Int, link: u32) {
-  require 0 <= index < @roots.size
+  require 0 <= index < @open_roots
 
   @roots[index] = link
 }
+
+// Opens the first of the closed roots, as null.
+pub inline fn Halves.open_root(edit self) {
+  require @open_roots < @roots.size
+
+  @roots[@open_roots] = null
+  @open_roots += 1
+}
+
+// Drops what all the handles' roots lead to, without visiting them.
+pub inline fn Halves.close_handle_roots(edit self) { @open_roots = @root_count }
 
 // These two convert between a position in the to-space and the link that leads there.
 
@@ -306,6 +321,7 @@ pub inline fn Halves.scan(edit self, effort: Size) -> Int {
 }
 
 // The first part of a scan, which ends when it has taken `effort` steps or passed the last root.
+// A closed root takes a step, as a null one does.
 fn Halves.scan_roots(edit self, effort: Size) -> Size {
   spec start = (old self).layout()
   claim @layout().follows(start, result)
@@ -315,7 +331,7 @@ fn Halves.scan_roots(edit self, effort: Size) -> Size {
     invariant @layout().follows(start, steps)
 
     index = @roots.size - @roots_left
-    if @is_in_from_space(@root(index)) {
+    if index < @open_roots and @is_in_from_space(@root(index)) {
       proof if start.is_sound() {
         layout.read_root(@layout(), index)
         layout.read_target(@layout(), @root(index), @ledger.model.roots[index])

@@ -48,6 +48,22 @@ test "a scan of any pace copies what's reachable, and leaves the garbage" {
   expect halves.to[1..3] == [half_bit + 3, 11] and halves.to[4..6] == [half_bit, 22]
 }
 
+test "a closed root keeps nothing alive, still takes a step, and is null when it's opened again" {
+  var halves = Halves(root_count: 1, half_size: 12, largest_object: 3, handle_count: 2)
+  for index in 0..3 {
+    if index > 0 { halves.open_root() }
+    halves.set_root(index, halves.place(link_count: 0, word_count: 2))
+  }
+
+  halves.flip(proof_only(none))
+  halves.close_handle_roots()
+
+  // That's three roots, and the header and three copied words of the numbered root's object.
+  expect halves.scan(100) == 7 and halves.copied() == 3
+  halves.open_root()
+  expect halves.root(0) == half_bit and halves.root(1) == null
+}
+
 test "room is kept for the whole from-space until the cycle ends" {
   var halves = flipped_ring()
   expect halves.room() == 3
