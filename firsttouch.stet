@@ -383,7 +383,7 @@ pub fn CopyingHeap.word_count(self, object: Ref) -> Int {
   header.word_count(@unexpired(object).shape)
 }
 
-// A handle keeps an object, and all that it leads to, until it's released. None of these four calls
+// A handle keeps an object, and all that it leads to, until it's released. None of these five calls
 // makes a Ref expire. A handle that has been released, or is from another heap, is a panic.
 
 // Each call gives a new handle, even for an object that's held already. It fails, and changes
@@ -447,6 +447,13 @@ pub inline fn CopyingHeap.release(edit self, handle: Handle) {
 
   @write_root(@root_of(handle), none)
   @handles.release(handle)
+}
+
+// Ends every handle that's in use, even those that the program has lost, and returns their number.
+// It takes a fixed time, however many there are.
+pub inline fn CopyingHeap.release_all(edit self) -> Int {
+  @halves.close_handle_roots()
+  @handles.release_all()
 }
 
 pub fn CopyingHeap.report(self) -> Report {

@@ -1,7 +1,7 @@
 // Handles, as a program that imports the package sees them.
 import sim
 import tasks
-import ./firsttouch { Call, CopyingHeap, Handle, Limits, OutOfHandles, Ref }
+import ./firsttouch { Call, CopyingHeap, Handle, Limits, OutOfHandles, Ref, Report }
 
 const no_handles = Limits { half_size: 4096, live_limit: 1024, largest_object: 16, root_count: 1 }
 
@@ -215,5 +215,135 @@ test "a heap draws one random number when it's made, and none for its handles" {
   churn(edit heap)
   heap.repoint(handle, heap.read(handle))
   heap.release(handle)
+  _ = heap.release_all()
   expect Random.bytes.calls.size == 1 and Random.below.calls.size == 0
+}
+
+fn hold_words(edit heap: CopyingHeap, words: [u32]) -> List<Handle> {
+  words.map(word => heap.hold(heap.allocate([], [word])))
+}
+
+fn held_words(edit heap: CopyingHeap, handles: [Handle]) -> List<u32> {
+  handles.map(handle => heap.word(heap.read(handle), 0))
+}
+
+// Adds an object of size 16 to the chain in a handle.
+fn grow_held_chain(edit heap: CopyingHeap, chain: Handle) {
+  heap.repoint(chain, heap.allocate([heap.read(chain)], List.filled(14, u32(0))))
+}
+
+test "after releasing all, every handle can be held again" {
+  var heap = heap_with(3)
+  _ = hold_words(edit heap, [1, 2, 3])
+  expect heap.release_all() == 3
+  expect handle_counts(heap) == (0, 3)
+
+  handles = hold_words(edit heap, [4, 5, 6])
+  expect hold_words(edit heap, [7]) fails OutOfHandles {}
+  churn(edit heap)
+  expect held_words(edit heap, handles) == [4, 5, 6]
+}
+
+fn use_after_release_all(call: HandleCall?, which: Int, holds_between: Int) {
+  var heap = heap_with(2)
+  handles = List.filled_by(which + 1, _ => heap.hold(heap.allocate([], [1])))
+  old_handle = handles[which]
+  expect heap.release_all() == handles.size
+  for _ in 0..holds_between { _ = heap.hold(heap.allocate([], [2])) }
+  make_call(edit heap, call, old_handle, heap.allocate([], [3]))
+}
+
+test "a handle from before releasing all panics, whether or not its slot is in use again" {
+  (which, holds_between) = (each(0, 1), each(0, 1, 2))
+  use_after_release_all(none, which, holds_between)
+  sim.allow_panics(1)
+  call: HandleCall = each(:read, :repoint, :release)
+  expect tasks.isolated(
+    () => use_after_release_all(call, which, holds_between)
+  ) fails tasks.StopReport { .. }
+}
+
+test "releasing all gives the number of handles that were in use" {
+  var without = CopyingHeap(no_handles)
+  expect without.release_all() == 0
+
+  var heap = heap_with(3)
+  object = heap.allocate([], [1])
+  handles = List.filled_by(3, _ => heap.hold(object))
+  heap.release(handles[1])
+  expect heap.release_all() == 2
+  expect heap.release_all() == 0
+  expect handle_counts(heap) == (0, 3)
+}
+
+test "releasing all leaves the roots and the addresses alone, even as a cycle starts" {
+  var heap = heap_with(2)
+  catalog = heap.allocate([], [7])
+  heap.set_root(0, catalog)
+  _ = heap.hold(catalog)
+  handle = heap.hold(heap.allocate([], [8]))
+  cycles = each(0, 1)
+  while heap.report().cycles_started < cycles { churn(edit heap, 1) }
+
+  object = heap.read(handle)
+  expect heap.release_all() == 2
+  expect heap.word(object, 0) == 8 and heap.report().cycles_started == cycles
+
+  again = heap.hold(object)
+  churn(edit heap)
+  expect heap.word(heap.read(again), 0) == 8 and heap.word(try heap.root(0), 0) == 7
+}
+
+test "what all the handles held is garbage" {
+  var heap = heap_with(4)
+  for _ in 0..4 {
+    chain = heap.hold(heap.allocate_blank(1, 14))
+    for _ in 1..15 { grow_held_chain(edit heap, chain) }
+  }
+
+  expect heap.release_all() == 4
+  for _ in 0..60 { grow_chain(edit heap) }
+  churn(edit heap)
+  expect heap.report().most_copied <= 964
+}
+
+test "a full heap recovers when all its handles are released" {
+  var heap = heap_with(1)
+  chain = heap.hold(heap.allocate_blank(1, 14))
+  loop {
+    grow_held_chain(edit heap, chain) catch :full { break }
+  }
+
+  expect heap.release_all() == 1
+  is_refused = List.filled_by(10_000, _ => churn(edit heap, 1) fails :full)
+  expect is_refused.count(refused => refused) <= 321 and is_refused.last() == false
+}
+
+test "a day of visitors each hand the guide back" {
+  var heap = heap_with(2)
+  for visitor in u32(1)..=1000 {
+    handles = hold_words(edit heap, [visitor, visitor + 1000])
+    churn(edit heap, 50)
+    expect held_words(edit heap, handles) == [visitor, visitor + 1000]
+    expect heap.release_all() == 2
+  }
+
+  expect handle_counts(heap) == (0, 2)
+}
+
+test "releasing all leaves another heap's handles alone" {
+  var first = heap_with(1), second = heap_with(1)
+  _ = hold_words(edit first, [1])
+  handles = hold_words(edit second, [2])
+  expect first.release_all() == 1
+  expect held_words(edit second, handles) == [2] and handle_counts(second) == (1, 1)
+}
+
+test "releasing far more handles than the step bound changes only the report's number in use" {
+  var heap = heap_with(5000)
+  object = heap.allocate([], [7])
+  for _ in 0..5000 { _ = heap.hold(object) }
+  before = heap.report()
+  expect heap.release_all() == 5000
+  expect heap.report() == Report { ..before, handles_in_use: 0 }
 }
