@@ -322,6 +322,12 @@ fn Twins.release(edit self, index: Int) {
   _ = @plain.handles.remove(index)
 }
 
+fn Twins.release_all(edit self) {
+  expect @heap.release_all() == @plain.handles.size
+  @handles.clear()
+  @plain.handles.clear()
+}
+
 // Returns none if the heap is full.
 fn Twins.allocate(edit self, links: [Held?], words: [u32]) -> Held? {
   @held.clear()
@@ -444,6 +450,7 @@ fn Twins.touch(edit self, edit rng: random.Rng) {
 }
 
 fn Twins.touch_handle(edit self, edit rng: random.Rng) {
+  if rng.chance(0.02) { @release_all() }
   object = rng.choice(@held)
   if @handles.is_empty() or rng.chance(0.3) {
     if object is some(picked) { @hold(picked) }
@@ -523,6 +530,7 @@ test "over the limit, nothing is lost, and the heap recovers when data is droppe
   }
 
   for root in 0..limits.root_count { twins.set_root(root, none) }
+  if rng.chance(0.5) { twins.release_all() }
   while not twins.handles.is_empty() { twins.release(0) }
   twins.held.clear()
   var refusals = 0

@@ -91,6 +91,12 @@ fn Pair.use_handle(edit self, edit rng: random.Rng, object: Both?) {
   }
 }
 
+fn Pair.release_all(edit self) {
+  expect @heap.release_all() == @untuned.release_all()
+  expect @heap.report() == @untuned.report()
+  @handles.clear()
+}
+
 // Follows a few links at random from a root.
 fn Pair.wander(edit self, edit rng: random.Rng, root_count: Int) -> Both? {
   var object = try @root(rng.below(root_count))
@@ -107,7 +113,8 @@ test "random programs get the untuned heap's answers, within the limit and over 
   live_limit = rng.below(20 * largest_object)
   half_size = live_limit + 2 * largest_object + 2 + max(0, rng.below(40 * largest_object) - 20)
   root_count = 1 + rng.below(1 << rng.below(6))
-  handle_count = each(0, 1 + rng.below(1 << rng.below(6)))
+  some_handles = 1 + rng.below(1 << rng.below(6))
+  (handle_count, releasing_all) = each((0, 0.05), (some_handles, 0.0), (some_handles, 0.05))
   var pair = Pair(Limits { half_size, live_limit, largest_object, root_count, handle_count })
 
   // The rarer it is for a root to be cleared, the further the program goes over its limit.
@@ -130,6 +137,7 @@ test "random programs get the untuned heap's answers, within the limit and over 
     if rng.chance(clearing) { pair.set_root(rng.below(root_count), none) }
     if rng.chance(0.3) and object is some(kept) { pair.hold(kept) }
     if rng.chance(0.5) { pair.use_handle(edit rng, object) }
+    if rng.chance(releasing_all) { pair.release_all() }
     other = pair.wander(edit rng, root_count) else continue
     (links, words) = (pair.heap.link_count(other.ref), pair.heap.word_count(other.ref))
     if links > 0 { pair.set_link(other, rng.below(links), object) }

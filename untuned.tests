@@ -114,6 +114,16 @@ pub fn UntunedHeap.release(edit self, handle: Int) {
   @free_handles.push(handle)
 }
 
+// It clears every handle's root, from the last to the first. The order decides which roots later
+// handles get, and so which objects a cycle copies first.
+pub fn UntunedHeap.release_all(edit self) -> Int {
+  count = @handles_in_use()
+  first_handle = first_root + @limits.root_count
+  @free_handles.clear()
+  for handle in reverse first_handle..first_handle + @limits.handle_count { @release(handle) }
+  count
+}
+
 pub fn UntunedHeap.link_count(self, object: Int) -> Int { Int(@memory[object]) % size_unit }
 
 pub fn UntunedHeap.word_count(self, object: Int) -> Int {
