@@ -132,7 +132,9 @@ pub unique type CopyingHeap {
       and @max_effort() == (old self).max_effort()
       and if (old self).is_sound() { @is_sound() }
   }
-  claim every pub method except [hold, repoint, release] { @keeps_handles_of(old self) }
+  claim every pub method except [hold, repoint, release, release_all] {
+    @keeps_handles_of(old self)
+  }
 
 // Takes all the memory that the heap will ever use. This is the one call that isn't short, so make
 // it before the sound starts. Every root starts as none, and no handle is in use.
@@ -452,7 +454,32 @@ pub inline fn CopyingHeap.release(edit self, handle: Handle) {
 // Ends every handle that's in use, even those that the program has lost, and returns their number.
 // It takes a fixed time, however many there are.
 pub inline fn CopyingHeap.release_all(edit self) -> Int {
+  spec before = old self
+  spec root_count = before.halves.root_count
+  spec written = before.model().without_roots_from(root_count)
+  claim if before.is_intact() { @has_written(written, before) }
+  claim if before.has_true_handles() { @has_true_handles() }
+  claim result == before.handles_in_use() and @has_counted(-result, before)
+
+  // No handle from before is in use, or can be given out again.
+  claim every handle: Handle {
+    not @has_handle(handle) and if before.has_handed_out(handle) { @has_handed_out(handle) }
+  }
+
+  // Nothing changes that a root leads to.
+  claim @model().objects == before.model().objects and every index in 0..root_count {
+    @model().roots.get(index) == before.model().roots.get(index)
+  }
+
+  // A loop that cleared the roots wouldn't show in the steps, and could be far over their bound.
+  claim @halves.roots == before.halves.roots
+  claim never panics
+  claim never allocates
+  claim never frees
+
   @halves.close_handle_roots()
+  @halves.note_write(proof_only(written))
+  proof if before.is_intact() { layout.close_roots_is_sound(before.layout(), root_count) }
   @handles.release_all()
 }
 

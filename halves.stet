@@ -183,6 +183,7 @@ pub inline fn Halves.set_root(edit self, index: Int, link: u32) {
 pub inline fn Halves.open_root(edit self) {
   require @open_roots < @roots.size
 
+  proof if @layout().is_sound() { layout.open_root_is_sound(@layout()) }
   @roots[@open_roots] = null
   @open_roots += 1
 }
@@ -280,6 +281,7 @@ pub inline fn Halves.scan(edit self, effort: Size) -> Int {
   while left > 0 {
     invariant now == Layout { ..now, to, from, gap_start, next_link, links_end, next_object }
     invariant now == Layout { ..now, roots: @roots, roots_left: @roots_left, gap_end, to_half }
+    invariant now.open_roots == @open_roots
     invariant now.follows(start, effort - left)
 
     if next_link < links_end {
@@ -362,6 +364,7 @@ pub spec fn Halves.layout(self) -> Layout {
     to: @to,
     from: @from,
     roots: @roots,
+    open_roots: @open_roots,
     to_half: @to_half,
     gap_start: @gap_start,
     gap_end: @gap_end,
@@ -385,5 +388,6 @@ spec fn Halves.is_later_in_cycle_than(self, earlier: Halves) -> Bool {
     and @to.size == earlier.to.size
     and @roots.size == earlier.roots.size
     and @root_count == earlier.root_count
+    and @open_roots == earlier.open_roots
     and @from_used == earlier.from_used
 }

@@ -103,6 +103,12 @@ pub inline fn Handles.release(edit self, handle: Handle) {
 
 // Returns the number that were in use.
 pub inline fn Handles.release_all(edit self) -> Size {
+  claim result == old @in_use and @in_use == 0
+  claim every slot in 0..@count() { @is_vacant(slot) }
+
+  // It writes to no slot, and goes on from the same serial number.
+  claim identical(self, Handles { ..old self, in_use: 0, open_slots: 0 })
+
   released_count = @in_use
   (@in_use, @open_slots) = (0, 0)
   released_count

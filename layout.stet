@@ -22,6 +22,7 @@ pub spec data Layout {
   to: List<u32>,
   from: List<u32>,
   roots: List<u32>,
+  open_roots: Int,
   to_half: Int,
   gap_start: Int,
   gap_end: Int,
@@ -191,8 +192,12 @@ spec fn Layout.is_unscanned(self, slot: Int) -> Bool {
 
 spec fn Layout.has_roots(self) -> Bool {
   every index in 0..@model.roots.size {
-    @leads_to(word_at(@roots, index), @model.roots[index], index >= @roots.size - @roots_left)
+    @leads_to(@root(index), @model.roots[index], index >= @roots.size - @roots_left)
   }
+}
+
+spec fn Layout.root(self, index: Int) -> u32 {
+  if index < @open_roots { word_at(@roots, index) } else { null }
 }
 
 // A link holds its target's address in the to-space, or until it's scanned, the one that it had in
@@ -348,6 +353,7 @@ pub spec fn Layout.after_flip(self, newest: Int?) -> Layout {
     to: @from,
     from: @to,
     roots: @roots,
+    open_roots: @open_roots,
     to_half: @from_half(),
     gap_start: 0,
     gap_end: @to.size,

@@ -37,6 +37,11 @@ pub spec fn Model.with_root(self, index: Int, target: Int?) -> Model {
   Model { ..self, roots: replaced(@roots, index, target) }
 }
 
+pub spec fn Model.without_roots_from(self, first: Int) -> Model {
+  roots = range_list(0, @roots.size).map(index => if index < first { @roots[index] } else { none })
+  Model { ..self, roots }
+}
+
 pub spec fn Model.with_link(self, id: Int, index: Int, target: Int?) -> Model {
   object = Object { ..@object(id), links: replaced(@object(id).links, index, target) }
   Model { ..self, objects: replaced(@objects, id, object) }

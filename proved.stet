@@ -17,6 +17,7 @@ pub type Request =
   | read(Int)
   | repoint(Int, Int)
   | release(Int)
+  | release_all
 
 // From a new heap, a program that stays within its limit is never refused for lack of room. And
 // whatever it does, no cycle copies more than its live data has been.
@@ -220,6 +221,10 @@ fn make_call(
     :release(at) => {
       kept.last_put = proof_only(kept.last_put.with_id(at, none))
       heap.release(kept.handles[at])
+    }
+    :release_all => {
+      kept.last_put = proof_only(Objects { ids: kept.last_put.ids.map(_ => none) })
+      _ = heap.release_all()
     }
   }
 

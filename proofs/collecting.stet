@@ -81,7 +81,7 @@ pub proof fn pass_link_is_sound(before: Layout) {
 }
 
 pub proof fn pass_root_is_sound(before: Layout) {
-  spec link = word_at(before.roots, before.roots.size - before.roots_left)
+  spec link = before.root(before.roots.size - before.roots_left)
   spec after = Layout { ..before, roots_left: before.roots_left - 1 }
 
   require before.is_sound(), before.roots_left > 0

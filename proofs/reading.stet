@@ -23,7 +23,7 @@ pub proof fn read_link(layout: Layout, id: Int, position: Int, index: Int) {
 }
 
 pub proof fn read_root(layout: Layout, index: Int) {
-  require layout.is_sound(), 0 <= index < layout.roots.size
+  require layout.is_sound(), 0 <= index < layout.open_roots <= layout.roots.size
   claim layout.roots.size == layout.model.roots.size
   claim layout.leads_to(layout.roots[index], layout.model.roots[index], true)
 }

@@ -52,7 +52,7 @@ pub proof fn set_root_is_sound(before: Layout, index: Int, target: Int?, link: u
   spec stored = Layout { ..before, roots: replaced(before.roots, index, link) }
   spec after = Layout { ..stored, model: before.model.with_root(index, target) }
 
-  require before.is_sound(), before.leads_to(link, target, false)
+  require before.is_sound(), index < before.open_roots, before.leads_to(link, target, false)
 
   claim after.is_sound()
   claim if before.model.roots.get(index) is some(root) and root == target { stored.is_sound() }
@@ -61,6 +61,31 @@ pub proof fn set_root_is_sound(before: Layout, index: Int, target: Int?, link: u
   if before.model.roots.get(index) is some(root) and root == target {
     prove after.model == before.model
   }
+}
+
+pub proof fn open_root_is_sound(before: Layout) {
+  spec roots = replaced(before.roots, before.open_roots, null)
+  spec after = Layout { ..before, roots, open_roots: before.open_roots + 1 }
+
+  require before.is_sound(), before.open_roots >= 0
+
+  claim after.is_sound()
+
+  unfold before.is_sound()
+  prove after.has_roots()
+  unfold after.is_sound()
+}
+
+pub proof fn close_roots_is_sound(before: Layout, first: Int) {
+  spec after = Layout { ..before, open_roots: first, model: before.model.without_roots_from(first) }
+
+  require before.is_sound(), first <= before.open_roots
+
+  claim after.is_sound()
+
+  unfold before.is_sound()
+  prove after.has_roots()
+  unfold after.is_sound()
 }
 
 // Whether `to` is the to-space with this object at the end of its gap.
