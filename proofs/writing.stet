@@ -70,10 +70,6 @@ pub proof fn open_root_is_sound(before: Layout) {
   require before.is_sound(), before.open_roots >= 0
 
   claim after.is_sound()
-
-  unfold before.is_sound()
-  prove after.has_roots()
-  unfold after.is_sound()
 }
 
 pub proof fn close_roots_is_sound(before: Layout, first: Int) {
@@ -84,7 +80,6 @@ pub proof fn close_roots_is_sound(before: Layout, first: Int) {
   claim after.is_sound()
 
   unfold before.is_sound()
-  prove after.has_roots()
   unfold after.is_sound()
 }
 
