@@ -1,5 +1,42 @@
 # Reviews
 
+## 2027-01-09, second review, at 91ba652
+One small bug, which slows a caller's build. I saw no wrong answer, lost data or panic in a correct program. The first review's bug, below, is still there, and `allocate_blank(44100, 0)` has it too.
+
+### Bug: a function that makes many calls on the heap takes minutes to build
+Input, in a package that has added this one. It's a catalog that's written out in the source, with a line for each of 1,000 tracks:
+
+```stet
+import museum/firsttouch { CopyingHeap, Limits }
+
+fn main() {
+  var heap =
+    CopyingHeap(Limits { half_size: 65536, live_limit: 16384, largest_object: 16, root_count: 1 })
+  heap.set_root(0, heap.allocate([heap.root(0)], [1, 90]))
+  heap.set_root(0, heap.allocate([heap.root(0)], [2, 90]))
+  // And so on, up to track 1,000.
+  Console.print("{heap.report().cycles_started} cycles")
+}
+```
+
+**Right answer:** it builds in seconds. The same program builds in 0.5 s if each line calls a helper that makes those three calls, and README.md doesn't say that a helper is needed.
+
+**What happened:** `stet build` took 4 minutes, and 3.5 again after one number was changed. `stet check --fresh` took 221 s, against 3 s with the helper. The time grows faster than the function does: 100 lines built in 3 s, 200 in 10 s and 400 in 36 s. `stet build --dev` took 4 s, and the built program's answer is right.
+
+### For the owner to decide
+1. **In a JavaScript build, allocations make garbage for the engine to collect.** README.md lists "No call but `CopyingHeap(limits)` allocates or frees memory" as proved, and names no target, but Stet doesn't check that claim for JavaScript. Release a loop of 20 million `heap.set_root(0, heap.allocate_blank(0, 3))` with `--js`, and run it with `node --trace-gc`. The engine stopped to collect about 1,700 times, for under 0.1 ms as a rule and 2.7 ms at worst, while the report's longest call was 8 steps. It never stopped with the allocation moved out of the loop, or in a Wasm build. So a guide that runs as JavaScript gets the pauses that it came here to avoid.
+2. **Some limits that can't be met end the program, though README.md says that `CopyingHeap(limits)` fails.** A `catch` that falls back to a smaller heap doesn't run for either of these:
+   - A half that there's no memory for stops it with "The program ran out of memory". I saw that with a half of 100 million and 300 MB allowed, and with a half of 600 million in Wasm.
+   - A `largest_object` of 40,000 or a `half_size` of 3 billion, if it's read at run time, panics where the `Limits` are built. README.md doesn't mention `ObjectSize` or `WordCount`, which a caller needs in order to test them first.
+3. **The first size that the error suggests gives very long calls.** With a live limit of 262,144, a largest object of 32 and one root, the error says that the half "has to be at least 262210". In that half, with live data at the limit, allocating four words took up to 69,916 steps, and 45 µs on average. The error's second size has a bound of 160 steps. README.md and NOTES.md both name this gap.
+
+### What I tried
+All of it was run from another package, in places where the first review didn't look.
+- **Other builds.** 10,000 random programs of 2,000 turns against a model of my own, with 605,000 cycles and 341,000 refusals. They gave the same answers and totals natively, with `--dev`, `--min` and `--no-avx512`, as JavaScript and as Wasm. The benchmark's data survived in those last two, and a half 256 times as large made its calls at most three times as slow. Builds for arm64 and RISC-V Linux compile, but I couldn't run them. This machine can't build for Mac or Windows.
+- **Sharing and moving a heap.** 3,000 tasks, 16 at a time, each grew a chain through its own handle in one shared heap. 1,000 heaps were moved within a list while their Refs were kept. Nothing was lost. Dropping an 800 MB heap took 4.5 ms.
+- **A caller's checks.** A bad index on a branch that's never taken doesn't stop a build, nor does `must only panic explicitly`. A caller's own `claim never allocates` is accepted, and `stet prove deps` proves all 188 claims. Another heap's Ref still panics in generated tests and simulations, and an expired one does in a list's `has`, `find`, `push_unique` and `dedup`.
+- **Starting a child process** between cycles caused no page faults afterward.
+
 ## 2027-01-09, at e5ad4bc
 One small bug, which stops a caller's build. I saw no wrong answer, lost data or panic in a correct program.
 
