@@ -2,18 +2,7 @@
 # Uses the package from another one. README.md's examples have to run there, and handles mustn't be
 # comparable, which the compiler only enforces between packages.
 set -e
-package=$PWD
-user=$(mktemp -d)
-trap 'rm -rf "$user"' EXIT
-cd "$user"
-mkdir src
-head -1 "$package/package.stet" > package.stet
-stet add "$package" museum/firsttouch
-echo '  may use Random' >> package.stet
-
-example() {
-  awk -v n="$1" '/^```$/ { on = 0 } on { print } /^```stet/ { on = ++seen == n }' "$package/README.md"
-}
+. test/lib/caller.sh
 
 example 1 > src/main.stet
 stet run src/main.stet > out.txt
