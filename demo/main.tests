@@ -1,3 +1,4 @@
+import firsttouch { OutOfHandles }
 import system { FakeLog, FakeStdout }
 
 test "the guide plays the right tracks on its last visit, 332 cycles later" {
@@ -15,4 +16,12 @@ test "the guide plays the right tracks on its last visit, 332 cycles later" {
     "0 handles in use, and 3 at most",
     "Longest call: allocate, 15 steps of 80 allowed",
   ]
+}
+
+const roomy = Limits { half_size: 512, live_limit: 128, largest_object: 16, root_count: 3 }
+
+test "a menu that runs out of handles leaves none in use" {
+  var heap = CopyingHeap(Limits { ..roomy, handle_count: 2 })
+  expect build_menu(edit heap, gallery: 1) fails OutOfHandles {}
+  expect heap.report().handles_in_use == 0
 }
