@@ -24,6 +24,7 @@ const next_link = 1
 // next one allocates, so none of them needs a root.
 fn build_menu(edit heap: CopyingHeap, gallery: Int, level: Int = 0, number: Int = 0) -> Ref {
   decreases menu_widths.size - level
+  claim heap.report().handles_in_use == (old heap).report().handles_in_use
 
   width = menu_widths.get(level) else return build_track(edit heap, gallery, row: number)
   menu = heap.hold(heap.allocate_blank(link_count: width, word_count: 0))

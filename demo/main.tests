@@ -25,3 +25,20 @@ test "a menu that runs out of handles leaves none in use" {
   expect build_menu(edit heap, gallery: 1) fails OutOfHandles {}
   expect heap.report().handles_in_use == 0
 }
+
+// A menu takes three handles, objects of up to four words, and 61 words in all.
+test "however a menu ends, the handles in use are the ones that were before" {
+  (spare_count, largest_object, half_size) = (each(0..=3), each(2..=4), each(10..=70))
+  limits = Limits {
+    half_size,
+    live_limit: 0,
+    largest_object,
+    root_count: 0,
+    handle_count: 1 + spare_count,
+  }
+
+  var heap = CopyingHeap(limits)
+  mine = heap.hold(heap.allocate([], [1]))
+  _ = build_menu(edit heap, gallery: 1) succeeds
+  expect heap.report().handles_in_use == 1 and heap.word(heap.read(mine), 0) == 1
+}
