@@ -15,6 +15,7 @@ None.
 9. A released handle never gives me an object, and never disturbs another handle.
 10. After I release all, no handle that I was given before gives me an object, or disturbs a handle that I'm given later.
 11. Releasing all changes nothing that I can reach from a root.
+12. A builder that I copy from the README or the demo never leaves a handle of its own in use, whether it succeeds or fails.
 
 ## Other rules
 - Calls are measured in steps, and not in time.

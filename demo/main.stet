@@ -29,7 +29,10 @@ fn build_menu(edit heap: CopyingHeap, gallery: Int, level: Int = 0, number: Int 
   width = menu_widths.get(level) else return build_track(edit heap, gallery, row: number)
   menu = heap.hold(heap.allocate_blank(link_count: width, word_count: 0))
   for index in 0..width {
-    entry = build_menu(edit heap, gallery, level + 1, number * width + index)
+    entry = build_menu(edit heap, gallery, level + 1, number * width + index) catch failure {
+      heap.release(menu)
+      fail failure
+    }
 
     // Building the entry may have moved the menu, so it's read from its handle again.
     heap.set_link(heap.read(menu), index, entry)
