@@ -169,6 +169,11 @@ pub fn CopyingHeap.new(limits: Limits) -> CopyingHeap fails BadLimits uses Rando
   }
 }
 
+// Don't make a call below `inline` if it has work of its own. Its guards would be proved again
+// wherever it's called, which can take a caller minutes, or fail for a size that's refused anyway.
+// The optimizer inlines small functions by itself. An allocation is too large for that, so the two
+// here are inline, and do nothing but call parts that are small enough.
+
 // Makes an object with these links and data words. All earlier Refs expire, unless it's refused as
 // too large.
 //
@@ -198,33 +203,17 @@ pub inline fn CopyingHeap.allocate(edit self, links: [Ref?], words: [u32]) -> Re
   claim never allocates
   claim never frees
 
-  // The links are checked even if there turns out to be no room, unless there are too many for a
-  // short call.
-  if links.size < @pace.limits.largest_object {
-    for link in links {
-      if link is some(object) { _ = @unexpired(object) }
-    }
-  }
-
+  @check_links(links)
   steps = @reserve(1 + links.size + words.size)
-  spec before = @layout()
-  object = @halves.place(links.size, words.size)
-  for index, link in links {
-    invariant if is_proper {
-      every k in 0..index {
-        before.leads_to(@halves.to[object + 1 + k], contents.links[k], false)
-      }
-    }
-
-    @halves.store(Int(object) + 1 + index, @link_to(link))
-    proof if is_proper { link_is_fresh(old self, before, link) }
+  proof if is_proper { refs_are_kept(old self, self) }
+  prove if is_proper {
+    every link in links { @target_of(link) == (old self).target_of(link) }
   }
 
-  @halves.store_all(Int(object) + 1 + links.size, words)
-  prove if is_proper { before.is_allocation(contents, @halves.to) }
-  @halves.note_object(proof_only(before), proof_only(contents))
+  prove if is_proper { @object_of(links, words) == contents }
+  object = @store_object(links, words)
   prove if (old self).is_sound() { @can_publish(steps, @halves.room()) }
-  @publish(object, header.in_place(links.size, words.size), steps)
+  @publish(object, steps)
 }
 
 // Like allocate, for an object whose links are all none and whose words are all 0.
@@ -248,14 +237,9 @@ pub inline fn CopyingHeap.allocate_blank(edit self, link_count: Size, word_count
   claim never frees
 
   steps = @reserve(1 + link_count + word_count)
-  spec before = @layout()
-  object = @halves.place(link_count, word_count)
-  @halves.fill(Int(object) + 1, link_count, null)
-  @halves.fill(Int(object) + 1 + link_count, word_count, 0)
-  prove before.is_allocation(contents, @halves.to)
-  @halves.note_object(proof_only(before), proof_only(contents))
+  object = @store_blank(link_count, word_count)
   prove if (old self).is_sound() { @can_publish(steps, @halves.room()) }
-  @publish(object, header.in_place(link_count, word_count), steps)
+  @publish(object, steps)
 }
 
 // Reading a root or a link goes through Baker's barrier, which may move the object that it leads
@@ -263,7 +247,7 @@ pub inline fn CopyingHeap.allocate_blank(edit self, link_count: Size, word_count
 //
 // In all of the calls below, an index that's out of range or a Ref that has expired is a panic.
 
-pub inline fn CopyingHeap.root(edit self, index: Int) -> Ref? {
+pub fn CopyingHeap.root(edit self, index: Int) -> Ref? {
   spec is_proper = (old self).is_intact()
   spec target = (old self).model().roots.get(index) else none
 
@@ -275,7 +259,7 @@ pub inline fn CopyingHeap.root(edit self, index: Int) -> Ref? {
   @read_root(@halves.numbered_root(index), :root)
 }
 
-pub inline fn CopyingHeap.link(edit self, object: Ref, index: Int) -> Ref? {
+pub fn CopyingHeap.link(edit self, object: Ref, index: Int) -> Ref? {
   spec id = (old self).id_of(object)
   spec is_proper = (old self).is_intact() and (old self).is_own(object)
   spec target = (old self).model().object(id).links.get(index) else none
@@ -308,7 +292,7 @@ pub inline fn CopyingHeap.link(edit self, object: Ref, index: Int) -> Ref? {
   @ref_to(position)
 }
 
-pub inline fn CopyingHeap.word(self, object: Ref, index: Int) -> u32 {
+pub fn CopyingHeap.word(self, object: Ref, index: Int) -> u32 {
   spec is_proper = @is_intact() and @is_own(object)
   claim if is_proper { result == @model().object(@id_of(object)).words[index] }
   claim @accepts(object)
@@ -320,7 +304,7 @@ pub inline fn CopyingHeap.word(self, object: Ref, index: Int) -> u32 {
   @halves.to[slot]
 }
 
-pub inline fn CopyingHeap.set_root(edit self, index: Int, target: Ref?) {
+pub fn CopyingHeap.set_root(edit self, index: Int, target: Ref?) {
   spec before = old self
   spec written = before.model().with_root(index, before.target_of(target))
   spec is_proper = before.is_intact() and before.is_own(target)
@@ -332,7 +316,7 @@ pub inline fn CopyingHeap.set_root(edit self, index: Int, target: Ref?) {
   @write_root(@halves.numbered_root(index), target)
 }
 
-pub inline fn CopyingHeap.set_link(edit self, object: Ref, index: Int, target: Ref?) {
+pub fn CopyingHeap.set_link(edit self, object: Ref, index: Int, target: Ref?) {
   spec before = old self
   spec id = before.id_of(object)
   spec written = before.model().with_link(id, index, before.target_of(target))
@@ -350,7 +334,7 @@ pub inline fn CopyingHeap.set_link(edit self, object: Ref, index: Int, target: R
   }
 }
 
-pub inline fn CopyingHeap.set_word(edit self, object: Ref, index: Int, value: u32) {
+pub fn CopyingHeap.set_word(edit self, object: Ref, index: Int, value: u32) {
   spec before = old self
   spec written = before.model().with_word(before.id_of(object), index, value)
   spec is_proper = before.is_intact() and before.is_own(object)
@@ -390,7 +374,7 @@ pub fn CopyingHeap.word_count(self, object: Ref) -> Int {
 
 // Each call gives a new handle, even for an object that's held already. It fails, and changes
 // nothing, if the limits' `handle_count` are in use.
-pub inline fn CopyingHeap.hold(edit self, object: Ref) -> Handle fails OutOfHandles {
+pub fn CopyingHeap.hold(edit self, object: Ref) -> Handle fails OutOfHandles {
   spec before = old self
   spec is_proper = before.is_intact() and before.has_true_handles() and before.is_own(object)
   claim if is_proper and succeeds {
@@ -414,7 +398,7 @@ pub inline fn CopyingHeap.hold(edit self, object: Ref) -> Handle fails OutOfHand
 }
 
 // Gives the object's present address, through the barrier.
-pub inline fn CopyingHeap.read(edit self, handle: Handle) -> Ref {
+pub fn CopyingHeap.read(edit self, handle: Handle) -> Ref {
   spec before = old self
   claim if before.is_intact() { @has_read(before.held_by(handle), :handle, result, before) }
   claim @is_read_from(result, @halves.roots[@halves.root_count + handles.slot(handle)])
@@ -426,7 +410,7 @@ pub inline fn CopyingHeap.read(edit self, handle: Handle) -> Ref {
 }
 
 // Makes the handle, and so each copy of it, hold another object.
-pub inline fn CopyingHeap.repoint(edit self, handle: Handle, object: Ref) {
+pub fn CopyingHeap.repoint(edit self, handle: Handle, object: Ref) {
   spec before = old self
   spec is_proper = before.is_intact() and before.has_true_handles() and before.is_own(object)
   claim if is_proper { @has_put(handle, before.id_of(object), before) }
@@ -439,7 +423,7 @@ pub inline fn CopyingHeap.repoint(edit self, handle: Handle, object: Ref) {
 }
 
 // Ends the handle and each copy of it, which makes room for another.
-pub inline fn CopyingHeap.release(edit self, handle: Handle) {
+pub fn CopyingHeap.release(edit self, handle: Handle) {
   spec before = old self
   claim if before.is_intact() and before.has_true_handles() { @has_put(handle, none, before) }
   claim @has_counted(-1, before)
@@ -453,7 +437,7 @@ pub inline fn CopyingHeap.release(edit self, handle: Handle) {
 
 // Ends every handle that's in use, even those that the program has lost, and returns their number.
 // It takes a fixed time, however many there are.
-pub inline fn CopyingHeap.release_all(edit self) -> Int {
+pub fn CopyingHeap.release_all(edit self) -> Int {
   spec before = old self
   spec root_count = before.halves.root_count
   spec written = before.model().without_roots_from(root_count)
@@ -591,9 +575,19 @@ simd fn CopyingHeap.bring_over(edit self, link: u32, kind: CallKind) -> u32 {
   position
 }
 
+// An allocation's links are checked even if there turns out to be no room, unless there are too
+// many for a short call.
+fn CopyingHeap.check_links(self, links: [Ref?]) {
+  if links.size < @pace.limits.largest_object {
+    for link in links {
+      if link is some(object) { _ = @unexpired(object) }
+    }
+  }
+}
+
 // The first part of an allocation sees that there's room for `size` words. Returns the steps that
 // the call will have taken once it has filled them in.
-inline fn CopyingHeap.reserve(edit self, size: Int) -> Int {
+fn CopyingHeap.reserve(edit self, size: Int) -> Int {
   require size >= 1
   claim if succeeds { @has_reserved(size, result, old self) }
 
@@ -633,13 +627,49 @@ simd fn CopyingHeap.make_room(edit self, size: Int) -> Int {
   steps + size
 }
 
+// These two write a new object in the room that has been reserved, and return its position.
+
+fn CopyingHeap.store_object(edit self, links: [Ref?], words: [u32]) -> u32 {
+  spec before = (old self).layout()
+  spec contents = (old self).object_of(links, words)
+  spec is_proper = (old self).is_intact() and every link in links { (old self).is_own(link) }
+
+  object = @halves.place(links.size, words.size)
+  for index, link in links {
+    invariant if is_proper {
+      every k in 0..index {
+        before.leads_to(@halves.to[object + 1 + k], contents.links[k], false)
+      }
+    }
+
+    @halves.store(Int(object) + 1 + index, @link_to(link))
+    proof if is_proper { link_is_fresh(old self, before, link) }
+  }
+
+  @halves.store_all(Int(object) + 1 + links.size, words)
+  prove if is_proper { before.is_allocation(contents, @halves.to) }
+  @halves.note_object(proof_only(before), proof_only(contents))
+  object
+}
+
+fn CopyingHeap.store_blank(edit self, link_count: Size, word_count: Size) -> u32 {
+  spec before = (old self).layout()
+  spec contents = model.Object.blank(link_count, word_count)
+
+  object = @halves.place(link_count, word_count)
+  @halves.fill(Int(object) + 1, link_count, null)
+  @halves.fill(Int(object) + 1 + link_count, word_count, 0)
+  prove before.is_allocation(contents, @halves.to)
+  @halves.note_object(proof_only(before), proof_only(contents))
+  object
+}
+
 // The last part of an allocation starts a cycle if one is due. The flip comes after the links have
 // been stored so that only the new object has to move at once, and not all that it links to.
-inline fn CopyingHeap.publish(edit self, object: u32, shape: u32, steps: Int) -> Ref {
+fn CopyingHeap.publish(edit self, object: u32, steps: Int) -> Ref {
   spec before = (old self).layout()
   spec id = before.places.size - 1
-  spec is_proper =
-    before.is_sound() and before.is_at(id, object) and shape == before.place(id).header()
+  spec is_proper = before.is_sound() and before.is_at(id, object)
   spec is_reserved =
     (old self).can_publish(steps, (old self).halves.room()) and object == before.gap_end
 
@@ -659,6 +689,7 @@ inline fn CopyingHeap.publish(edit self, object: u32, shape: u32, steps: Int) ->
   }
 
   proof if is_proper { layout.read_header(before, id, object) }
+  shape = @halves.to[object]
   var position = object
   if object < @flip_below { position = @start_cycle_with(object, steps) }
 
