@@ -16,9 +16,11 @@ None.
 10. After I release all, no handle that I was given before gives me an object, or disturbs a handle that I'm given later.
 11. Releasing all changes nothing that I can reach from a root.
 12. A builder that I copy from the README or the demo never leaves a handle of its own in use, whether it succeeds or fails.
+13. An object is refused as too large exactly when it's larger than my largest object, however I write its size.
 
 ## Other rules
 - Calls are measured in steps, and not in time.
+- A function with 1,000 lines of calls on the heap builds in under 10 s, with no helper, whichever calls it makes.
 - An address lasts until the next allocation.
 - Over the limit, an allocation may be refused. It keeps nothing for a retry, since handles serve for that.
 - Any half in which a cycle can finish is accepted, since the step bound can be read at the start.

@@ -28,6 +28,10 @@ pub type OutOfHandles = handles.OutOfHandles
 pub type WordCount = halves.Position
 pub type ObjectSize = header.ObjectSize
 
+// A number of links or data words to ask for. A Size wouldn't do, since a request that's larger
+// than any Size has to be refused too.
+pub type Count = Int where it >= 0
+
 // The address of an object in one heap. Any other heap refuses it, as if it had expired.
 //
 // Only a few allocations really move objects away from a Ref, but every one of them makes it
@@ -217,7 +221,7 @@ pub inline fn CopyingHeap.allocate(edit self, links: [Ref?], words: [u32]) -> Re
 }
 
 // Like allocate, for an object whose links are all none and whose words are all 0.
-pub inline fn CopyingHeap.allocate_blank(edit self, link_count: Size, word_count: Size) -> Ref
+pub inline fn CopyingHeap.allocate_blank(edit self, link_count: Count, word_count: Count) -> Ref
     fails Refusal {
   spec contents = model.Object.blank(link_count, word_count)
   spec is_proper = (old self).is_intact()
@@ -225,7 +229,7 @@ pub inline fn CopyingHeap.allocate_blank(edit self, link_count: Size, word_count
   claim if is_proper and succeeds { @has_added(contents, result, old self) }
   claim if is_proper and fails refusal { @has_refused(refusal, old self) }
   claim if (old self).is_sound() {
-    (fails :too_large) == (contents.size() > @pace.limits.largest_object)
+    (fails :too_large) == (1 + link_count + word_count > @pace.limits.largest_object)
   }
 
   claim if (old self).is_sound() and @is_within_limit() {
@@ -236,7 +240,7 @@ pub inline fn CopyingHeap.allocate_blank(edit self, link_count: Size, word_count
   claim never allocates
   claim never frees
 
-  steps = @reserve(1 + link_count + word_count)
+  steps = @reserve(blank_size(link_count, word_count))
   object = @store_blank(link_count, word_count)
   prove if (old self).is_sound() { @can_publish(steps, @halves.room()) }
   @publish(object, steps)
@@ -585,6 +589,12 @@ fn CopyingHeap.check_links(self, links: [Ref?]) {
   }
 }
 
+// Counts that no header could hold are refused before they're added, since the sum may overflow.
+fn blank_size(link_count: Count, word_count: Count) -> Size {
+  if max(link_count, word_count) > header.max_object_size { fail Refusal.too_large }
+  1 + link_count + word_count
+}
+
 // The first part of an allocation sees that there's room for `size` words. Returns the steps that
 // the call will have taken once it has filled them in.
 fn CopyingHeap.reserve(edit self, size: Int) -> Int {
@@ -652,7 +662,7 @@ fn CopyingHeap.store_object(edit self, links: [Ref?], words: [u32]) -> u32 {
   object
 }
 
-fn CopyingHeap.store_blank(edit self, link_count: Size, word_count: Size) -> u32 {
+fn CopyingHeap.store_blank(edit self, link_count: Count, word_count: Count) -> u32 {
   spec before = (old self).layout()
   spec contents = model.Object.blank(link_count, word_count)
 

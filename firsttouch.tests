@@ -67,6 +67,7 @@ test "an object that's too large is refused, and nothing changes" {
   object = heap.allocate_blank(2, 3)
   expect heap.allocate_blank(3, 3) fails :too_large
   expect heap.allocate_blank(1 << 56, 1 << 56) fails :too_large
+  expect heap.allocate_blank(Int.max_value(), Int.max_value()) fails :too_large
   expect heap.allocate([object], [1, 2, 3, 4, 5]) fails :too_large
   expect heap.word(object, 2) == 0 and heap.halves.gap() == 114
   expect "{Refusal.too_large}".contains("largest_object")

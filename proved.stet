@@ -1,13 +1,13 @@
 // Laws about whole programs, which show that the claims on each call add up. This file is only here
 // for its proofs, and the package's users can't import it.
-import ./firsttouch { CopyingHeap, Handle, Limits, Ref }
+import ./firsttouch { CopyingHeap, Count, Handle, Limits, Ref }
 import ./model { replaced }
 
 // Any call that changes the heap. It names a Ref or a handle by its place among all that the
 // program has been given, so it may use one that has expired or been released.
 pub type Request =
   | allocate(List<Int>, List<u32>)
-  | allocate_blank(Size, Size)
+  | allocate_blank(Count, Count)
   | root(Int)
   | link(Int, Int)
   | set_root(Int, Int)
