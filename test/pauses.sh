@@ -26,3 +26,25 @@ if grep -q Scavenge out.txt; then
   grep 'allocates or frees' "$package/README.md" | expect_mention "The README's promise" 'script build'
   grep 'Every call is short' "$package/NOTES.md" | expect_mention "The notes' rule" 'script build'
 fi
+
+# The promise has to name the builds that it does cover. Stet checks its claims for both of them,
+# and Wasm is tried here too, since it runs in the same engine.
+grep 'allocates or frees' "$package/README.md" | expect_mention "The README's promise" 'native or Wasm build'
+grep 'Every call is short' "$package/NOTES.md" | expect_mention "The notes' rule" 'native or Wasm build'
+
+stet build src/main.stet --target wasm32-wasip1 -o tmp/main.wasm
+cat > tmp/host.mjs <<'END'
+import { readFileSync } from "node:fs";
+import { WASI } from "node:wasi";
+
+const wasi = new WASI({ version: "preview1" });
+const { instance } = await WebAssembly.instantiate(readFileSync("tmp/main.wasm"), wasi.getImportObject());
+
+// Loading it has left garbage, which mustn't count.
+gc();
+console.log("start");
+wasi.start(instance);
+END
+node --no-warnings --expose-gc --trace-gc tmp/host.mjs > out.txt
+sed -n '/^start$/,/^done$/p' out.txt > while-running.txt
+printf 'start\ndone\n' | diff - while-running.txt
