@@ -7,7 +7,7 @@ None.
 1. Whatever I can reach from a root or a handle stays exactly as I last wrote it, even if I go over the limit.
 2. I'm never given an address in the half that's being emptied, and an address that I kept too long, or got from another heap, is refused, not followed.
 3. Two links to one object always compare equal, and links to different objects never do.
-4. Every call is short: none takes more steps than a bound that I can read when I make the heap, and none asks the system for memory.
+4. Every call is short: none takes more steps than a bound that I can read when I make the heap. In a native or Wasm build, none asks the system for memory. A script build isn't covered by that, and its JavaScript engine may pause any call to collect garbage.
 5. While my live data, which includes all that my handles lead to, stays within the limit that I declared, no allocation is refused for lack of room.
 6. If I go over the limit and then come back within it, allocations work again after two cycles' worth of refusals at most.
 7. The longest call that's reported is the longest that I made.
