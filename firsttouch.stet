@@ -24,7 +24,7 @@ pub type BadLimits = pace.BadLimits
 pub type Handle = handles.Handle
 pub type OutOfHandles = handles.OutOfHandles
 
-// The ranges of the numbers in Limits.
+// The ranges of the numbers in Limits. Test one that's read at run time with `of`.
 pub type WordCount = halves.Position
 pub type ObjectSize = header.ObjectSize
 
@@ -142,6 +142,8 @@ pub unique type CopyingHeap {
 
 // Takes all the memory that the heap will ever use. This is the one call that isn't short, so make
 // it before the sound starts. Every root starts as none, and no handle is in use.
+//
+// It fails if the limits can't work together. A lack of memory stops the program instead.
 pub fn CopyingHeap.new(limits: Limits) -> CopyingHeap fails BadLimits uses Random {
   claim succeeds == (Pace(limits) succeeds)
   claim if succeeds { result.is_sound() and result.pace.limits == limits }
