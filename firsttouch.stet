@@ -211,12 +211,7 @@ pub inline fn CopyingHeap.allocate(edit self, links: [Ref?], words: [u32]) -> Re
 
   @check_links(links)
   steps = @reserve(1 + links.size + words.size)
-  proof if is_proper { refs_are_kept(old self, self) }
-  prove if is_proper {
-    every link in links { @target_of(link) == (old self).target_of(link) }
-  }
-
-  prove if is_proper { @object_of(links, words) == contents }
+  proof if is_proper { object_is_kept(old self, self, links, words) }
   object = @store_object(links, words)
   prove if (old self).is_sound() { @can_publish(steps, @halves.room()) }
   @publish(object, steps)

@@ -55,3 +55,16 @@ proof fn refs_are_kept(earlier: CopyingHeap, later: CopyingHeap) {
     layout.read_header(later.layout(), earlier.id_of(object), object.position)
   }
 }
+
+// Collecting doesn't change which objects an allocation's links lead to.
+proof fn object_is_kept(earlier: CopyingHeap, later: CopyingHeap, links: [Ref?], words: [u32]) {
+  require later.is_intact(), later.generation == earlier.generation
+  require later.layout().keeps_places_of(earlier.layout())
+  require every link in links { earlier.is_own(link) }
+  claim every link in links { later.is_own(link) }
+  claim if (every link in links { earlier.accepts(link) }) {
+    later.object_of(links, words) == earlier.object_of(links, words)
+  }
+
+  refs_are_kept(earlier, later)
+}
