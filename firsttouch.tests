@@ -1,6 +1,7 @@
 import random
 import sim
 import tasks
+import ./helpers { allocate_fillers, usual, words_of }
 import ./plain { Id, Object, PlainHeap }
 
 const small = Limits { half_size: 120, live_limit: 60, largest_object: 6, root_count: 3 }
@@ -116,6 +117,56 @@ test "reading a link can be the longest call" {
   heap.run_until_flip()
   _ = heap.link(try heap.root(0), 0)
   expect heap.report().longest_call == Call { kind: :link, steps: 7 }
+}
+
+test "the first cycle starts when less than half of the spare words are free" {
+  var heap = CopyingHeap(usual)
+  allocate_fillers(edit heap, 640)
+  before = heap.report()
+  expect before.cycles_started == 0 and before.most_copied == 0
+  expect before.longest_call == Call { kind: :allocate, steps: 4 }
+
+  allocate_fillers(edit heap, 1)
+  after = heap.report()
+  expect after.cycles_started == 1 and after.most_copied == 4
+  expect after.longest_call == Call { kind: :allocate, steps: 8 }
+}
+
+test "an object that's too large does no collecting, even during a cycle" {
+  var heap = CopyingHeap(usual)
+  heap.set_root(0, heap.allocate_blank(0, 15))
+  allocate_fillers(edit heap, 636)
+  expect heap.report().cycles_started == 0
+  newest = heap.allocate([], [7, 8, 9])
+  expect heap.report().cycles_started == 1
+
+  for _ in 0..1000 { expect heap.allocate_blank(8, 8) fails :too_large }
+  expect heap.word(newest, 0) == 7 and heap.report().most_copied == 4
+
+  _ = heap.root(0)
+  report = heap.report()
+  expect report.longest_call == Call { kind: :root, steps: 17 } and report.most_copied == 20
+}
+
+test "limits that are wrong in two ways are refused for their half first" {
+  huge = Limits { ..usual, half_size: 2_000_000_000, live_limit: 2_000_000_000 }
+  expect CopyingHeap(huge) fails :half_too_small(2_000_000_034)
+  expect CopyingHeap(Limits { ..huge, half_size: 2_000_000_034 }) fails :too_much_memory
+}
+
+// The words are the null link, and the lowest and highest headers of an object that has moved.
+test "data that looks like the heap's own marks is left alone" {
+  var heap = CopyingHeap(usual)
+  words: List<u32> = [2_147_483_647, 2_147_483_648, 4_294_967_295]
+  made = heap.allocate([none, none], words)
+  heap.set_link(made, 0, made)
+  heap.set_root(0, made)
+  allocate_fillers(edit heap, 10_000)
+
+  object = try heap.root(0)
+  expect words_of(heap, object) == words
+  expect heap.link(object, 0) == object and heap.link(object, 1) is none
+  expect heap.report().most_copied == 10
 }
 
 type Mistake =

@@ -2,16 +2,7 @@
 import sim
 import tasks
 import ./firsttouch { Call, CopyingHeap, Handle, Limits, OutOfHandles, Ref, Report }
-
-const no_handles = Limits { half_size: 4096, live_limit: 1024, largest_object: 16, root_count: 1 }
-
-fn heap_with(handle_count: Int) -> CopyingHeap {
-  CopyingHeap(Limits { ..no_handles, handle_count })
-}
-
-fn churn(edit heap: CopyingHeap, count: Int = 10_000) {
-  for _ in 0..count { _ = heap.allocate([], [1, 2, 3]) }
-}
+import ./helpers { allocate_fillers, expect_panic, heap_with, usual, words_of }
 
 // Adds an object of size 16 to the chain in the root.
 fn grow_chain(edit heap: CopyingHeap) {
@@ -27,7 +18,7 @@ test "two held children become a track's links" {
   var heap = heap_with(3)
   title = heap.hold(heap.allocate([], [7]))
   sound = heap.hold(heap.allocate([], [8]))
-  churn(edit heap)
+  allocate_fillers(edit heap)
 
   track = heap.allocate([heap.read(title), heap.read(sound)], [])
   expect heap.word(try heap.link(track, 0), 0) == 7 and heap.word(try heap.link(track, 1), 0) == 8
@@ -46,13 +37,13 @@ test "a hold fails while all handles are in use, and changes nothing" {
 
   heap.release(first)
   expect handle_counts(heap) == (1, 2)
-  churn(edit heap)
+  allocate_fillers(edit heap)
   expect heap.word(heap.read(second), 0) == 5
   expect heap.hold(heap.read(second)) succeeds
 }
 
 test "there are no handles unless the limits declare some" {
-  var heap = CopyingHeap(no_handles)
+  var heap = CopyingHeap(usual)
   expect heap.hold(heap.allocate([], [5])) fails OutOfHandles {}
   expect handle_counts(heap) == (0, 0)
 }
@@ -134,7 +125,7 @@ test "a handle can be the cursor at the back of a queue" {
     entry = heap.allocate([none], [number])
     heap.set_link(heap.read(back), 0, entry)
     heap.repoint(back, entry)
-    churn(edit heap, 50)
+    allocate_fillers(edit heap, 50)
   }
 
   var entry = heap.read(front)
@@ -163,13 +154,13 @@ test "a held link outlasts its allocation's refusals" {
 }
 
 test "5,000 handles raise the step bound as 5,000 roots would, and keep to it" {
-  expect CopyingHeap(no_handles).report().step_bound == 80
+  expect CopyingHeap(usual).report().step_bound == 80
   var heap = heap_with(5000)
   expect heap.report().step_bound == 128
 
   object = heap.allocate([], [7])
   handles = List.filled_by(5000, _ => heap.hold(object))
-  churn(edit heap)
+  allocate_fillers(edit heap)
   for handle in handles { expect heap.read(handle) == heap.read(handles[0]) }
   expect (try heap.report().longest_call).steps <= 128
 }
@@ -179,7 +170,7 @@ test "what released handles held is garbage" {
   handles = List.filled_by(60, _ => heap.hold(heap.allocate_blank(0, 15)))
   for handle in handles { heap.release(handle) }
   for _ in 0..60 { grow_chain(edit heap) }
-  churn(edit heap)
+  allocate_fillers(edit heap)
   expect heap.report().most_copied <= 964 and handle_counts(heap) == (0, 60)
 }
 
@@ -189,7 +180,7 @@ test "what a repointed handle held is garbage" {
   handle = heap.hold(try heap.root(0))
   heap.set_root(0, none)
   heap.repoint(handle, heap.allocate([], []))
-  churn(edit heap)
+  allocate_fillers(edit heap)
   expect heap.report().most_copied == 5
 }
 
@@ -209,10 +200,59 @@ test "only a read that moves its object is recorded, and no call on a handle end
   expect heap.word(newest, 0) == 7 and heap.report().cycles_started == 1
 }
 
+test "a root and a handle share one move" {
+  var heap = heap_with(1)
+  big = heap.allocate_blank(0, 15)
+  heap.set_root(0, big)
+  handle = heap.hold(big)
+  allocate_fillers(edit heap, 636)
+  expect heap.report().cycles_started == 0
+  allocate_fillers(edit heap, 1)
+  expect heap.report().cycles_started == 1
+
+  by_handle = heap.read(handle)
+  report = heap.report()
+  expect report.longest_call == Call { kind: :handle, steps: 17 } and report.most_copied == 20
+  expect heap.root(0) == by_handle and heap.report() == report
+}
+
+test "an object isn't copied if its handle is repointed ahead of the scan" {
+  var heap = heap_with(1)
+  handle = heap.hold(heap.allocate_blank(0, 15))
+  allocate_fillers(edit heap, 636)
+  expect heap.report().cycles_started == 0
+  newest = heap.allocate([], [7, 8, 9])
+  expect heap.report().cycles_started == 1
+
+  heap.repoint(handle, newest)
+  allocate_fillers(edit heap, 100)
+  object = heap.read(handle)
+  expect words_of(heap, object) == [7, 8, 9]
+  expect heap.report().most_copied == 4 and heap.report().cycles_started == 1
+}
+
+fn compare_empty_objects(then_read_root: Bool) {
+  limits = Limits { half_size: 6, live_limit: 2, largest_object: 1, root_count: 0, handle_count: 1 }
+  var heap = CopyingHeap(limits)
+  expect heap.report().step_bound == 8
+  handle = heap.hold(heap.allocate([], []))
+  for _ in 0..1000 {
+    other = heap.allocate([], [])
+    expect other != heap.read(handle)
+  }
+
+  if then_read_root { _ = heap.root(0) }
+}
+
+test "with a handle and no roots, empty objects are told apart, and root 0 isn't the handle's" {
+  compare_empty_objects(then_read_root: false)
+  expect_panic(() => compare_empty_objects(then_read_root: true))
+}
+
 test "a heap draws one random number when it's made, and none for its handles" {
   var heap = heap_with(2)
   handle = heap.hold(heap.allocate([], []))
-  churn(edit heap)
+  allocate_fillers(edit heap)
   heap.repoint(handle, heap.read(handle))
   heap.release(handle)
   _ = heap.release_all()
@@ -240,7 +280,7 @@ test "after releasing all, every handle can be held again" {
 
   handles = hold_words(edit heap, [4, 5, 6])
   expect hold_words(edit heap, [7]) fails OutOfHandles {}
-  churn(edit heap)
+  allocate_fillers(edit heap)
   expect held_words(edit heap, handles) == [4, 5, 6]
 }
 
@@ -264,7 +304,7 @@ test "a handle from before releasing all panics, whether or not its slot is in u
 }
 
 test "releasing all gives the number of handles that were in use" {
-  var without = CopyingHeap(no_handles)
+  var without = CopyingHeap(usual)
   expect without.release_all() == 0
 
   var heap = heap_with(3)
@@ -283,14 +323,14 @@ test "releasing all leaves the roots and the addresses alone, even as a cycle st
   _ = heap.hold(catalog)
   handle = heap.hold(heap.allocate([], [8]))
   cycles = each(0, 1)
-  while heap.report().cycles_started < cycles { churn(edit heap, 1) }
+  while heap.report().cycles_started < cycles { allocate_fillers(edit heap, 1) }
 
   object = heap.read(handle)
   expect heap.release_all() == 2
   expect heap.word(object, 0) == 8 and heap.report().cycles_started == cycles
 
   again = heap.hold(object)
-  churn(edit heap)
+  allocate_fillers(edit heap)
   expect heap.word(heap.read(again), 0) == 8 and heap.word(try heap.root(0), 0) == 7
 }
 
@@ -303,7 +343,7 @@ test "what all the handles held is garbage" {
 
   expect heap.release_all() == 4
   for _ in 0..60 { grow_chain(edit heap) }
-  churn(edit heap)
+  allocate_fillers(edit heap)
   expect heap.report().most_copied <= 964
 }
 
@@ -315,7 +355,7 @@ test "a full heap recovers when all its handles are released" {
   }
 
   expect heap.release_all() == 1
-  is_refused = List.filled_by(10_000, _ => churn(edit heap, 1) fails :full)
+  is_refused = List.filled_by(10_000, _ => allocate_fillers(edit heap, 1) fails :full)
   expect is_refused.count(refused => refused) <= 321 and is_refused.last() == false
 }
 
@@ -323,7 +363,7 @@ test "a day of visitors each hand the guide back" {
   var heap = heap_with(2)
   for visitor in u32(1)..=1000 {
     handles = hold_words(edit heap, [visitor, visitor + 1000])
-    churn(edit heap, 50)
+    allocate_fillers(edit heap, 50)
     expect held_words(edit heap, handles) == [visitor, visitor + 1000]
     expect heap.release_all() == 2
   }

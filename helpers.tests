@@ -1,0 +1,24 @@
+// What the tests of the heap's public calls share.
+import sim
+import tasks
+import ./firsttouch { CopyingHeap, Limits, Ref }
+
+// These are the limits of README.md's first example.
+pub const usual = Limits { half_size: 4096, live_limit: 1024, largest_object: 16, root_count: 1 }
+
+pub fn heap_with(handle_count: Int) -> CopyingHeap { CopyingHeap(Limits { ..usual, handle_count }) }
+
+// A filler is an object of four words that nothing keeps. The default count takes many cycles.
+pub fn allocate_fillers(edit heap: CopyingHeap, count: Int = 10_000) {
+  for _ in 0..count { _ = heap.allocate([], [1, 2, 3]) }
+}
+
+pub fn words_of(heap: CopyingHeap, object: Ref) -> List<u32> {
+  List.filled_by(heap.word_count(object), index => heap.word(object, index))
+}
+
+// The program runs in a task of its own, so it has to make its own heap.
+pub fn expect_panic<E: Copy>(program: concurrent fn() -> () fails E) {
+  sim.allow_panics(1)
+  expect tasks.isolated(program) fails tasks.StopReport { .. }
+}
