@@ -6,6 +6,9 @@
 
 pub module
 
+// The calls' private workings.
+part barrier, allocation
+
 // The claims compare each call with model.stet's heap, whose objects never move. Their terms are in
 // promises.stet, and proved.stet has what they add up to for a whole program. A call is `proper` if
 // it and all earlier ones were only given this heap's own Refs, whether expired or not.
@@ -55,24 +58,6 @@ pub Ref is Equal {
     if @generation != other.generation { expired() }
     @position == other.position
   }
-}
-
-// A slot is the position of a link or a data word. These two test the program's index.
-
-inline fn Ref.link_slot(self, index: Int) -> Int {
-  require 0 <= index < header.link_count(@shape)
-
-  Int(@position) + 1 + index
-}
-
-inline fn Ref.word_slot(self, index: Int) -> Int {
-  require 0 <= index < header.word_count(@shape)
-
-  Int(@position) + 1 + header.link_count(@shape) + index
-}
-
-fn expired() -> never {
-  panic("a Ref is from another heap, or was kept across an allocation: use a handle or a root")
 }
 
 pub type Refusal = too_large | full
@@ -497,262 +482,4 @@ fn CopyingHeap.most_copied(self) -> Int { max(@most_copied_earlier, @halves.copi
 
 fn CopyingHeap.record(edit self, kind: CallKind, steps: Int) {
   if steps > @longest_call.steps { @longest_call = Call { kind, steps } }
-}
-
-inline fn CopyingHeap.unexpired(self, object: Ref) -> Ref {
-  if object.generation != @generation { expired() }
-  object
-}
-
-inline fn CopyingHeap.link_to(self, target: Ref?) -> u32 {
-  if target is some(object) { @halves.link_to(@unexpired(object).position) } else { null }
-}
-
-inline fn CopyingHeap.ref_to(self, position: u32) -> Ref {
-  spec is_object = @is_intact() and @layout().has_object_at(position)
-  claim if is_object { @is_valid(result) }
-
-  Ref { position, shape: @halves.to[position], generation: @generation }
-}
-
-inline fn CopyingHeap.root_of(self, handle: Handle) -> Int {
-  @halves.root_count + @handles.slot_of(handle)
-}
-
-// These two take any root, whether it's numbered or a handle's.
-
-inline fn CopyingHeap.read_root(edit self, index: Int, kind: CallKind) -> Ref? {
-  spec is_proper = (old self).is_intact()
-  spec target = (old self).model().roots.get(index) else none
-
-  link = @halves.root(index)
-  proof if is_proper {
-    layout.read_root(@layout(), index)
-    layout.read_target(@layout(), link, target)
-  }
-
-  if @halves.is_in_to_space(link) { return @ref_to(@halves.position_of(link)) }
-
-  if link == null { return none }
-  position = @bring_over(link, kind)
-  new_link = @halves.link_to(position)
-  proof if is_proper { layout.set_root_is_sound(@layout(), index, target, new_link) }
-  @halves.set_root(index, new_link)
-  proof if is_proper { refs_are_kept(old self, self) }
-  @ref_to(position)
-}
-
-inline fn CopyingHeap.write_root(edit self, index: Int, target: Ref?) {
-  spec before = old self
-  spec written = before.model().with_root(index, before.target_of(target))
-  spec is_proper = before.is_intact() and before.is_own(target)
-
-  link = @link_to(target)
-  @halves.set_root(index, link)
-  @halves.note_write(proof_only(written))
-  proof if is_proper {
-    layout.set_root_is_sound(before.layout(), index, before.target_of(target), link)
-  }
-}
-
-// Returns the new position of the object that a stale link leads to, and moves it if need be. This
-// is a function of its own so that the barrier is small enough to go in every caller's loop.
-simd fn CopyingHeap.bring_over(edit self, link: u32, kind: CallKind) -> u32 {
-  spec before = old self
-
-  claim @layout().has_moved(link, result, before.layout())
-  claim if before.is_sound() {
-    @is_sound() and @has_recorded_read(kind, @halves.copied() - before.halves.copied(), before)
-  }
-
-  claim if before.is_intact() and before.layout().has_old(link - before.layout().from_half()) {
-    @backlog() <= before.backlog()
-  }
-
-  if not @halves.is_collecting() { halves.corrupt() }
-  proof if @is_intact() { layout.copies_only_live(@layout()) }
-  (position, copied) = @halves.move(link)
-  if copied > 0 { @record(kind, 1 + copied) }
-  position
-}
-
-// An allocation's links are checked even if there turns out to be no room, unless there are too
-// many for a short call.
-fn CopyingHeap.check_links(self, links: [Ref?]) {
-  if links.size < @pace.limits.largest_object {
-    for link in links {
-      if link is some(object) { _ = @unexpired(object) }
-    }
-  }
-}
-
-// Counts that no header could hold are refused before they're added, since the sum may overflow.
-fn blank_size(link_count: Count, word_count: Count) -> Size {
-  if max(link_count, word_count) > header.max_object_size { fail Refusal.too_large }
-  1 + link_count + word_count
-}
-
-// The first part of an allocation sees that there's room for `size` words. Returns the steps that
-// the call will have taken once it has filled them in.
-fn CopyingHeap.reserve(edit self, size: Int) -> Int {
-  require size >= 1
-  claim if succeeds { @has_reserved(size, result, old self) }
-
-  if size <= @quick_size { return size }
-
-  @make_room(size)
-}
-
-// Does an allocation's share of the cycle, and records the call.
-simd fn CopyingHeap.make_room(edit self, size: Int) -> Int {
-  require size >= 1
-  claim if succeeds { @has_reserved(size, result, old self) }
-  claim if (old self).is_intact() and fails refusal { @has_refused(refusal, old self) }
-  claim if fails and (old self).is_sound() {
-    @is_sound() and (size > @pace.limits.largest_object or not @is_within_limit())
-  }
-
-  if size > @pace.limits.largest_object { fail Refusal.too_large }
-  proof if @is_intact() { layout.copies_only_live(@layout()) }
-  steps = if @halves.is_collecting() { @collect_for(size) } else { 0 }
-  proof if @is_intact() { layout.copies_only_live(@layout()) }
-
-  if size > @halves.room() {
-    // Only a new cycle can find out whether the program has dropped something.
-    if not @halves.is_collecting() { @start_cycle(proof_only(none)) }
-    @generation += 1
-    @record(:allocate, steps)
-    fail Refusal.full
-  }
-
-  @record(:allocate, steps + size)
-  if not @halves.is_collecting() {
-    @quick_size = min(@longest_call.steps, @pace.limits.largest_object)
-    @flip_below = @halves.gap_start + @pace.low_room
-  }
-
-  steps + size
-}
-
-// These two write a new object in the room that has been reserved, and return its position.
-
-fn CopyingHeap.store_object(edit self, links: [Ref?], words: [u32]) -> u32 {
-  spec before = (old self).layout()
-  spec contents = (old self).object_of(links, words)
-  spec is_proper = (old self).is_intact() and every link in links { (old self).is_own(link) }
-
-  object = @halves.place(links.size, words.size)
-  for index, link in links {
-    invariant if is_proper {
-      every k in 0..index {
-        before.leads_to(@halves.to[object + 1 + k], contents.links[k], false)
-      }
-    }
-
-    @halves.store(Int(object) + 1 + index, @link_to(link))
-    proof if is_proper { link_is_fresh(old self, before, link) }
-  }
-
-  @halves.store_all(Int(object) + 1 + links.size, words)
-  prove if is_proper { before.is_allocation(contents, @halves.to) }
-  @halves.note_object(proof_only(before), proof_only(contents))
-  object
-}
-
-fn CopyingHeap.store_blank(edit self, link_count: Count, word_count: Count) -> u32 {
-  spec before = (old self).layout()
-  spec contents = model.Object.blank(link_count, word_count)
-
-  object = @halves.place(link_count, word_count)
-  @halves.fill(Int(object) + 1, link_count, null)
-  @halves.fill(Int(object) + 1 + link_count, word_count, 0)
-  prove before.is_allocation(contents, @halves.to)
-  @halves.note_object(proof_only(before), proof_only(contents))
-  object
-}
-
-// The last part of an allocation starts a cycle if one is due. The flip comes after the links have
-// been stored so that only the new object has to move at once, and not all that it links to.
-fn CopyingHeap.publish(edit self, object: u32, steps: Int) -> Ref {
-  spec before = (old self).layout()
-  spec id = before.places.size - 1
-  spec is_proper = before.is_sound() and before.is_at(id, object)
-  spec is_reserved =
-    (old self).can_publish(steps, (old self).halves.room()) and object == before.gap_end
-
-  claim @model() == before.model and @generation == old @generation + 1
-  claim if is_reserved { @is_sound() }
-  claim if is_proper {
-    @is_intact()
-      and @is_valid(result)
-      and @id_of(result) == id
-      and @most_to_copy() <= max((old self).most_to_copy(), @live_size(result))
-  }
-
-  claim if is_proper and is_reserved {
-    @is_recovering(result, false, old self)
-      and @has_recorded(:allocate, steps + @steps_since(old self), old self)
-      and @steps_since(old self) >= 0
-  }
-
-  proof if is_proper { layout.read_header(before, id, object) }
-  shape = @halves.to[object]
-  var position = object
-  if object < @flip_below { position = @start_cycle_with(object, steps) }
-
-  proof if is_proper { layout.read_header(@layout(), id, position) }
-  @generation += 1
-  Ref { position, shape, generation: @generation }
-}
-
-// Returns the object's position after the flip. Being `simd` also keeps this from being inlined,
-// which would crowd the registers of every loop that allocates.
-simd fn CopyingHeap.start_cycle_with(edit self, object: u32, steps: Int) -> u32 {
-  spec before = (old self).layout()
-  spec id = before.id_in_to(object)
-  spec is_proper = before.is_sound() and before.is_at(id, object)
-  claim @model() == before.model
-  claim if is_proper {
-    @is_intact()
-      and @layout().is_at(id, result)
-      and @most_copied_earlier <= (old self).most_to_copy()
-      and @layout().live_at_flip() <= @model().live_size(id)
-      and @steps_since(old self) == @halves.copied()
-  }
-
-  link = @halves.link_to(object)
-  @start_cycle(proof_only(object))
-  proof if is_proper {
-    layout.read_header(before, id, object)
-    layout.read_target(@layout(), link, id)
-  }
-
-  (position, copied) = @halves.move(link)
-  @record(:allocate, steps + copied)
-  position
-}
-
-fn CopyingHeap.start_cycle(edit self, newest: ProofOnly<u32?>) {
-  spec before = (old self).layout()
-  claim @layout() == before.after_flip(before.target_at(newest))
-  claim if before.is_sound() { @is_intact() and @steps_since(old self) == 0 }
-  claim if before.is_sound() {
-    @layout().live_at_flip() <= @model().live_size(before.target_at(newest))
-      and @most_copied_earlier <= (old self).most_to_copy()
-  }
-
-  @most_copied_earlier = @most_copied()
-  @cycles_started += 1
-  (@quick_size, @flip_below) = (0, 0)
-  @halves.flip(newest)
-  proof if before.is_sound() {
-    layout.flip_is_sound(before, before.target_at(newest))
-    layout.flip_keeps_only_live(before, before.target_at(newest))
-    layout.copies_only_live(before)
-  }
-}
-
-inline fn CopyingHeap.collect_for(edit self, size: ObjectSize) -> Int {
-  work_left = @pace.work_left(@halves.unscanned(), @halves.copied(), @halves.from_used)
-  @halves.scan(@pace.effort(size, work_left, @halves.room()))
 }

@@ -1,0 +1,184 @@
+// The parts of an allocation, in the order that it calls them. It checks its links, reserves room,
+// stores the object, and publishes it as a Ref.
+part of firsttouch
+
+// An allocation's links are checked even if there turns out to be no room, unless there are too
+// many for a short call.
+fn CopyingHeap.check_links(self, links: [Ref?]) {
+  if links.size < @pace.limits.largest_object {
+    for link in links {
+      if link is some(object) { _ = @unexpired(object) }
+    }
+  }
+}
+
+// Counts that no header could hold are refused before they're added, since the sum may overflow.
+fn blank_size(link_count: Count, word_count: Count) -> Size {
+  if max(link_count, word_count) > header.max_object_size { fail Refusal.too_large }
+  1 + link_count + word_count
+}
+
+// The first part of an allocation sees that there's room for `size` words. Returns the steps that
+// the call will have taken once it has filled them in.
+fn CopyingHeap.reserve(edit self, size: Int) -> Int {
+  require size >= 1
+  claim if succeeds { @has_reserved(size, result, old self) }
+
+  if size <= @quick_size { return size }
+
+  @make_room(size)
+}
+
+// Does an allocation's share of the cycle, and records the call.
+simd fn CopyingHeap.make_room(edit self, size: Int) -> Int {
+  require size >= 1
+  claim if succeeds { @has_reserved(size, result, old self) }
+  claim if (old self).is_intact() and fails refusal { @has_refused(refusal, old self) }
+  claim if fails and (old self).is_sound() {
+    @is_sound() and (size > @pace.limits.largest_object or not @is_within_limit())
+  }
+
+  if size > @pace.limits.largest_object { fail Refusal.too_large }
+  proof if @is_intact() { layout.copies_only_live(@layout()) }
+  steps = if @halves.is_collecting() { @collect_for(size) } else { 0 }
+  proof if @is_intact() { layout.copies_only_live(@layout()) }
+
+  if size > @halves.room() {
+    // Only a new cycle can find out whether the program has dropped something.
+    if not @halves.is_collecting() { @start_cycle(proof_only(none)) }
+    @generation += 1
+    @record(:allocate, steps)
+    fail Refusal.full
+  }
+
+  @record(:allocate, steps + size)
+  if not @halves.is_collecting() {
+    @quick_size = min(@longest_call.steps, @pace.limits.largest_object)
+    @flip_below = @halves.gap_start + @pace.low_room
+  }
+
+  steps + size
+}
+
+// These two write a new object in the room that has been reserved, and return its position.
+
+fn CopyingHeap.store_object(edit self, links: [Ref?], words: [u32]) -> u32 {
+  spec before = (old self).layout()
+  spec contents = (old self).object_of(links, words)
+  spec is_proper = (old self).is_intact() and every link in links { (old self).is_own(link) }
+
+  object = @halves.place(links.size, words.size)
+  for index, link in links {
+    invariant if is_proper {
+      every k in 0..index {
+        before.leads_to(@halves.to[object + 1 + k], contents.links[k], false)
+      }
+    }
+
+    @halves.store(Int(object) + 1 + index, @link_to(link))
+    proof if is_proper { link_is_fresh(old self, before, link) }
+  }
+
+  @halves.store_all(Int(object) + 1 + links.size, words)
+  prove if is_proper { before.is_allocation(contents, @halves.to) }
+  @halves.note_object(proof_only(before), proof_only(contents))
+  object
+}
+
+fn CopyingHeap.store_blank(edit self, link_count: Count, word_count: Count) -> u32 {
+  spec before = (old self).layout()
+  spec contents = model.Object.blank(link_count, word_count)
+
+  object = @halves.place(link_count, word_count)
+  @halves.fill(Int(object) + 1, link_count, null)
+  @halves.fill(Int(object) + 1 + link_count, word_count, 0)
+  prove before.is_allocation(contents, @halves.to)
+  @halves.note_object(proof_only(before), proof_only(contents))
+  object
+}
+
+// The last part of an allocation starts a cycle if one is due. The flip comes after the links have
+// been stored so that only the new object has to move at once, and not all that it links to.
+fn CopyingHeap.publish(edit self, object: u32, steps: Int) -> Ref {
+  spec before = (old self).layout()
+  spec id = before.places.size - 1
+  spec is_proper = before.is_sound() and before.is_at(id, object)
+  spec is_reserved =
+    (old self).can_publish(steps, (old self).halves.room()) and object == before.gap_end
+
+  claim @model() == before.model and @generation == old @generation + 1
+  claim if is_reserved { @is_sound() }
+  claim if is_proper {
+    @is_intact()
+      and @is_valid(result)
+      and @id_of(result) == id
+      and @most_to_copy() <= max((old self).most_to_copy(), @live_size(result))
+  }
+
+  claim if is_proper and is_reserved {
+    @is_recovering(result, false, old self)
+      and @has_recorded(:allocate, steps + @steps_since(old self), old self)
+      and @steps_since(old self) >= 0
+  }
+
+  proof if is_proper { layout.read_header(before, id, object) }
+  shape = @halves.to[object]
+  var position = object
+  if object < @flip_below { position = @start_cycle_with(object, steps) }
+
+  proof if is_proper { layout.read_header(@layout(), id, position) }
+  @generation += 1
+  Ref { position, shape, generation: @generation }
+}
+
+// Returns the object's position after the flip. Being `simd` also keeps this from being inlined,
+// which would crowd the registers of every loop that allocates.
+simd fn CopyingHeap.start_cycle_with(edit self, object: u32, steps: Int) -> u32 {
+  spec before = (old self).layout()
+  spec id = before.id_in_to(object)
+  spec is_proper = before.is_sound() and before.is_at(id, object)
+  claim @model() == before.model
+  claim if is_proper {
+    @is_intact()
+      and @layout().is_at(id, result)
+      and @most_copied_earlier <= (old self).most_to_copy()
+      and @layout().live_at_flip() <= @model().live_size(id)
+      and @steps_since(old self) == @halves.copied()
+  }
+
+  link = @halves.link_to(object)
+  @start_cycle(proof_only(object))
+  proof if is_proper {
+    layout.read_header(before, id, object)
+    layout.read_target(@layout(), link, id)
+  }
+
+  (position, copied) = @halves.move(link)
+  @record(:allocate, steps + copied)
+  position
+}
+
+fn CopyingHeap.start_cycle(edit self, newest: ProofOnly<u32?>) {
+  spec before = (old self).layout()
+  claim @layout() == before.after_flip(before.target_at(newest))
+  claim if before.is_sound() { @is_intact() and @steps_since(old self) == 0 }
+  claim if before.is_sound() {
+    @layout().live_at_flip() <= @model().live_size(before.target_at(newest))
+      and @most_copied_earlier <= (old self).most_to_copy()
+  }
+
+  @most_copied_earlier = @most_copied()
+  @cycles_started += 1
+  (@quick_size, @flip_below) = (0, 0)
+  @halves.flip(newest)
+  proof if before.is_sound() {
+    layout.flip_is_sound(before, before.target_at(newest))
+    layout.flip_keeps_only_live(before, before.target_at(newest))
+    layout.copies_only_live(before)
+  }
+}
+
+inline fn CopyingHeap.collect_for(edit self, size: ObjectSize) -> Int {
+  work_left = @pace.work_left(@halves.unscanned(), @halves.copied(), @halves.from_used)
+  @halves.scan(@pace.effort(size, work_left, @halves.room()))
+}

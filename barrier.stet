@@ -1,0 +1,97 @@
+// Turns the links in memory into the Refs that the program is given, and those back into links.
+part of firsttouch
+
+// A slot is the position of a link or a data word. These two test the program's index.
+
+inline fn Ref.link_slot(self, index: Int) -> Int {
+  require 0 <= index < header.link_count(@shape)
+
+  Int(@position) + 1 + index
+}
+
+inline fn Ref.word_slot(self, index: Int) -> Int {
+  require 0 <= index < header.word_count(@shape)
+
+  Int(@position) + 1 + header.link_count(@shape) + index
+}
+
+fn expired() -> never {
+  panic("a Ref is from another heap, or was kept across an allocation: use a handle or a root")
+}
+
+inline fn CopyingHeap.unexpired(self, object: Ref) -> Ref {
+  if object.generation != @generation { expired() }
+  object
+}
+
+inline fn CopyingHeap.link_to(self, target: Ref?) -> u32 {
+  if target is some(object) { @halves.link_to(@unexpired(object).position) } else { null }
+}
+
+inline fn CopyingHeap.ref_to(self, position: u32) -> Ref {
+  spec is_object = @is_intact() and @layout().has_object_at(position)
+  claim if is_object { @is_valid(result) }
+
+  Ref { position, shape: @halves.to[position], generation: @generation }
+}
+
+inline fn CopyingHeap.root_of(self, handle: Handle) -> Int {
+  @halves.root_count + @handles.slot_of(handle)
+}
+
+// These two take any root, whether it's numbered or a handle's.
+
+inline fn CopyingHeap.read_root(edit self, index: Int, kind: CallKind) -> Ref? {
+  spec is_proper = (old self).is_intact()
+  spec target = (old self).model().roots.get(index) else none
+
+  link = @halves.root(index)
+  proof if is_proper {
+    layout.read_root(@layout(), index)
+    layout.read_target(@layout(), link, target)
+  }
+
+  if @halves.is_in_to_space(link) { return @ref_to(@halves.position_of(link)) }
+
+  if link == null { return none }
+  position = @bring_over(link, kind)
+  new_link = @halves.link_to(position)
+  proof if is_proper { layout.set_root_is_sound(@layout(), index, target, new_link) }
+  @halves.set_root(index, new_link)
+  proof if is_proper { refs_are_kept(old self, self) }
+  @ref_to(position)
+}
+
+inline fn CopyingHeap.write_root(edit self, index: Int, target: Ref?) {
+  spec before = old self
+  spec written = before.model().with_root(index, before.target_of(target))
+  spec is_proper = before.is_intact() and before.is_own(target)
+
+  link = @link_to(target)
+  @halves.set_root(index, link)
+  @halves.note_write(proof_only(written))
+  proof if is_proper {
+    layout.set_root_is_sound(before.layout(), index, before.target_of(target), link)
+  }
+}
+
+// Returns the new position of the object that a stale link leads to, and moves it if need be. This
+// is a function of its own so that the barrier is small enough to go in every caller's loop.
+simd fn CopyingHeap.bring_over(edit self, link: u32, kind: CallKind) -> u32 {
+  spec before = old self
+
+  claim @layout().has_moved(link, result, before.layout())
+  claim if before.is_sound() {
+    @is_sound() and @has_recorded_read(kind, @halves.copied() - before.halves.copied(), before)
+  }
+
+  claim if before.is_intact() and before.layout().has_old(link - before.layout().from_half()) {
+    @backlog() <= before.backlog()
+  }
+
+  if not @halves.is_collecting() { halves.corrupt() }
+  proof if @is_intact() { layout.copies_only_live(@layout()) }
+  (position, copied) = @halves.move(link)
+  if copied > 0 { @record(kind, 1 + copied) }
+  position
+}
