@@ -1,5 +1,66 @@
-// Turns the links in memory into the Refs that the program is given, and those back into links.
+// Baker's read barrier, which turns a link in memory into a Ref for the program, and the tests that
+// a Ref has to pass to become a link again.
 part of firsttouch
+
+// Where a link is read from. A root may be a numbered one or a handle's.
+type Source = in_root(Int) | in_object(Ref, Int)
+
+// The barrier. If a link is stale, this moves its object and mends the link before the program can
+// see it. It's inline, so each call that reads gets only the code for its own kind of source.
+inline fn CopyingHeap.follow(edit self, source: Source, kind: CallKind) -> Ref? {
+  spec is_proper = (old self).is_intact() and (old self).has_source(source)
+
+  link = @load(source)
+  proof if is_proper {
+    source_leads_to_target(self, source, link)
+    layout.read_target(@layout(), link, @target_in(source))
+  }
+
+  if @halves.is_in_to_space(link) { return @ref_to(@halves.position_of(link)) }
+
+  if link == null { return none }
+  position = @bring_over(link, kind)
+  new_link = @halves.link_to(position)
+  proof if is_proper { mending_is_sound(old self, @layout(), source, new_link) }
+  @mend(source, new_link)
+  proof if is_proper { refs_are_kept(old self, self) }
+  @ref_to(position)
+}
+
+inline fn CopyingHeap.load(self, source: Source) -> u32 {
+  match source {
+    :in_root(index) => @halves.root(index)
+    :in_object(object, index) => @halves.to[object.link_slot(index)]
+  }
+}
+
+inline fn CopyingHeap.mend(edit self, source: Source, link: u32) {
+  match source {
+    :in_root(index) => @halves.set_root(index, link)
+    :in_object(object, index) => @halves.store(object.link_slot(index), link)
+  }
+}
+
+// Returns the new position of the object that a stale link leads to, and moves it if need be. This
+// is a function of its own so that the barrier is small enough to go in every caller's loop.
+simd fn CopyingHeap.bring_over(edit self, link: u32, kind: CallKind) -> u32 {
+  spec before = old self
+
+  claim @layout().has_moved(link, result, before.layout())
+  claim if before.is_sound() {
+    @is_sound() and @has_recorded_read(kind, @halves.copied() - before.halves.copied(), before)
+  }
+
+  claim if before.is_intact() and before.layout().has_old(link - before.layout().from_half()) {
+    @backlog() <= before.backlog()
+  }
+
+  if not @halves.is_collecting() { halves.corrupt() }
+  proof if @is_intact() { layout.copies_only_live(@layout()) }
+  (position, copied) = @halves.move(link)
+  if copied > 0 { @record(kind, 1 + copied) }
+  position
+}
 
 // A slot is the position of a link or a data word. These two test the program's index.
 
@@ -39,29 +100,7 @@ inline fn CopyingHeap.root_of(self, handle: Handle) -> Int {
   @halves.root_count + @handles.slot_of(handle)
 }
 
-// These two take any root, whether it's numbered or a handle's.
-
-inline fn CopyingHeap.read_root(edit self, index: Int, kind: CallKind) -> Ref? {
-  spec is_proper = (old self).is_intact()
-  spec target = (old self).model().roots.get(index) else none
-
-  link = @halves.root(index)
-  proof if is_proper {
-    layout.read_root(@layout(), index)
-    layout.read_target(@layout(), link, target)
-  }
-
-  if @halves.is_in_to_space(link) { return @ref_to(@halves.position_of(link)) }
-
-  if link == null { return none }
-  position = @bring_over(link, kind)
-  new_link = @halves.link_to(position)
-  proof if is_proper { layout.set_root_is_sound(@layout(), index, target, new_link) }
-  @halves.set_root(index, new_link)
-  proof if is_proper { refs_are_kept(old self, self) }
-  @ref_to(position)
-}
-
+// Writes need no barrier, since the program is never given a stale link to store.
 inline fn CopyingHeap.write_root(edit self, index: Int, target: Ref?) {
   spec before = old self
   spec written = before.model().with_root(index, before.target_of(target))
@@ -73,25 +112,4 @@ inline fn CopyingHeap.write_root(edit self, index: Int, target: Ref?) {
   proof if is_proper {
     layout.set_root_is_sound(before.layout(), index, before.target_of(target), link)
   }
-}
-
-// Returns the new position of the object that a stale link leads to, and moves it if need be. This
-// is a function of its own so that the barrier is small enough to go in every caller's loop.
-simd fn CopyingHeap.bring_over(edit self, link: u32, kind: CallKind) -> u32 {
-  spec before = old self
-
-  claim @layout().has_moved(link, result, before.layout())
-  claim if before.is_sound() {
-    @is_sound() and @has_recorded_read(kind, @halves.copied() - before.halves.copied(), before)
-  }
-
-  claim if before.is_intact() and before.layout().has_old(link - before.layout().from_half()) {
-    @backlog() <= before.backlog()
-  }
-
-  if not @halves.is_collecting() { halves.corrupt() }
-  proof if @is_intact() { layout.copies_only_live(@layout()) }
-  (position, copied) = @halves.move(link)
-  if copied > 0 { @record(kind, 1 + copied) }
-  position
 }

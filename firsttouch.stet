@@ -242,7 +242,7 @@ pub fn CopyingHeap.root(edit self, index: Int) -> Ref? {
   claim never allocates
   claim never frees
 
-  @read_root(@halves.numbered_root(index), :root)
+  @follow(:in_root(@halves.numbered_root(index)), :root)
 }
 
 pub fn CopyingHeap.link(edit self, object: Ref, index: Int) -> Ref? {
@@ -256,26 +256,7 @@ pub fn CopyingHeap.link(edit self, object: Ref, index: Int) -> Ref? {
   claim never allocates
   claim never frees
 
-  slot = @unexpired(object).link_slot(index)
-  link = @halves.to[slot]
-  proof if is_proper {
-    ref_has_shape(self, object)
-    layout.read_link(@layout(), id, object.position, index)
-    layout.read_target(@layout(), link, target)
-  }
-
-  if @halves.is_in_to_space(link) { return @ref_to(@halves.position_of(link)) }
-
-  if link == null { return none }
-  position = @bring_over(link, :link)
-  new_link = @halves.link_to(position)
-  proof if is_proper {
-    layout.set_link_is_sound(@layout(), id, index, target, new_link)
-  }
-
-  @halves.store(slot, new_link)
-  proof if is_proper { refs_are_kept(old self, self) }
-  @ref_to(position)
+  @follow(:in_object(@unexpired(object), index), :link)
 }
 
 pub fn CopyingHeap.word(self, object: Ref, index: Int) -> u32 {
@@ -392,7 +373,7 @@ pub fn CopyingHeap.read(edit self, handle: Handle) -> Ref {
   claim never allocates
   claim never frees
 
-  @read_root(@root_of(handle), :handle) else halves.corrupt()
+  @follow(:in_root(@root_of(handle)), :handle) else halves.corrupt()
 }
 
 // Makes the handle, and so each copy of it, hold another object.
