@@ -2,20 +2,23 @@
 // stores the object, and publishes it as a Ref.
 part of firsttouch
 
-// An allocation's links are checked even if there turns out to be no room, unless there are too
-// many for a short call.
+// The words that an object would take. A sum that overflows comes out as the largest Int, which is
+// just as much too large.
+fn size_with(link_count: Count, word_count: Count) -> Int {
+  link_count.saturating_add(word_count).saturating_add(1)
+}
+
+// This is the whole rule, and only `make_room` refuses an object by it.
+inline fn CopyingHeap.is_too_large(self, size: Int) -> Bool { size > @pace.limits.largest_object }
+
+// An allocation's links are checked even if it will be refused, unless they alone make it too
+// large. Then there may be too many for a short call.
 fn CopyingHeap.check_links(self, links: [Ref?]) {
-  if links.size < @pace.limits.largest_object {
+  if not @is_too_large(1 + links.size) {
     for link in links {
       if link is some(object) { _ = @unexpired(object) }
     }
   }
-}
-
-// Counts that no header could hold are refused before they're added, since the sum may overflow.
-fn blank_size(link_count: Count, word_count: Count) -> Size {
-  if max(link_count, word_count) > header.max_object_size { fail Refusal.too_large }
-  1 + link_count + word_count
 }
 
 // The first part of an allocation sees that there's room for `size` words. Returns the steps that
@@ -38,7 +41,7 @@ simd fn CopyingHeap.make_room(edit self, size: Int) -> Int {
     @is_sound() and (size > @pace.limits.largest_object or not @is_within_limit())
   }
 
-  if size > @pace.limits.largest_object { fail Refusal.too_large }
+  if @is_too_large(size) { fail Refusal.too_large }
   proof if @is_intact() { layout.copies_only_live(@layout()) }
   steps = if @halves.is_collecting() { @collect_for(size) } else { 0 }
   proof if @is_intact() { layout.copies_only_live(@layout()) }

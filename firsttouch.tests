@@ -1,7 +1,7 @@
 import random
 import sim
 import tasks
-import ./helpers { allocate_fillers, usual, words_of }
+import ./helpers { allocate_fillers, expect_panic, usual, words_of }
 import ./plain { Id, Object, PlainHeap }
 
 const small = Limits { half_size: 120, live_limit: 60, largest_object: 6, root_count: 3 }
@@ -72,6 +72,18 @@ test "an object that's too large is refused, and nothing changes" {
   expect heap.allocate([object], [1, 2, 3, 4, 5]) fails :too_large
   expect heap.word(object, 2) == 0 and heap.halves.gap() == 114
   expect "{Refusal.too_large}".contains("largest_object")
+}
+
+fn allocate_with_expired_links(link_count: Int, word_count: Int) {
+  var heap = CopyingHeap(small)
+  expired: Ref? = heap.allocate([], [])
+  _ = heap.allocate([], [])
+  _ = heap.allocate(List.filled(link_count, expired), List.filled(word_count, u32(0)))
+}
+
+test "an object that's too large still has its links checked, unless they alone are too many" {
+  expect allocate_with_expired_links(link_count: 6, word_count: 0) fails :too_large
+  expect_panic(() => allocate_with_expired_links(link_count: 5, word_count: 1))
 }
 
 test "the report names the first of the longest calls" {
