@@ -32,7 +32,8 @@ fn CopyingHeap.reserve(edit self, size: Int) -> Int {
   @make_room(size)
 }
 
-// Does an allocation's share of the cycle, and records the call.
+// Does an allocation's share of the cycle, and records the call. This is `simd` so that the scan
+// copies with wide vectors, and isn't inlined into every loop that allocates.
 simd fn CopyingHeap.make_room(edit self, size: Int) -> Int {
   require size >= 1
   claim if succeeds { @has_reserved(size, result, old self) }
@@ -134,7 +135,7 @@ fn CopyingHeap.publish(edit self, object: u32, steps: Int) -> Ref {
   Ref { position, shape, generation: @generation }
 }
 
-// Returns the object's position after the flip. Being `simd` also keeps this from being inlined,
+// Returns the object's position after the flip. This is `simd` mainly so that it isn't inlined,
 // which would crowd the registers of every loop that allocates.
 simd fn CopyingHeap.start_cycle_with(edit self, object: u32, steps: Int) -> u32 {
   spec before = (old self).layout()

@@ -42,7 +42,8 @@ inline fn CopyingHeap.mend(edit self, source: Source, link: u32) {
 }
 
 // Returns the new position of the object that a stale link leads to, and moves it if need be. This
-// is a function of its own so that the barrier is small enough to go in every caller's loop.
+// is `simd` to copy with wide vectors, and so that it isn't inlined. That keeps the barrier small
+// enough to go in every caller's loop.
 simd fn CopyingHeap.bring_over(edit self, link: u32, kind: CallKind) -> u32 {
   spec before = old self
 
