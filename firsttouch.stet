@@ -19,11 +19,12 @@ import ./halves { Halves, Position, null }
 import ./handles { Handles }
 import ./header
 import ./layout { Layout }
+import ./limits
 import ./model { Model }
 import ./pace { Pace }
 
-pub type Limits = pace.Limits
-pub type BadLimits = pace.BadLimits
+pub type Limits = limits.Limits
+pub type BadLimits = limits.BadLimits
 pub type Handle = handles.Handle
 pub type OutOfHandles = handles.OutOfHandles
 
@@ -134,7 +135,7 @@ pub fn CopyingHeap.new(limits: Limits) -> CopyingHeap fails BadLimits uses Rando
   claim if succeeds { result.is_sound() and result.pace.limits == limits }
   claim if succeeds {
     result.is_intact()
-      and result.model() == Model.empty(limits.root_count + limits.handle_count)
+      and result.model() == Model.empty(limits.declared_roots())
       and result.most_to_copy() == 0
       and result.backlog() == 0
       and result.longest() is none
@@ -145,7 +146,7 @@ pub fn CopyingHeap.new(limits: Limits) -> CopyingHeap fails BadLimits uses Rando
 
   // Given enough room, the longest call doesn't grow with the data or the roots.
   spec smallest_half = limits.live_limit + 2 * limits.largest_object + 2
-  spec advised_half = 3 * smallest_half + limits.root_count + limits.handle_count
+  spec advised_half = 3 * smallest_half + limits.declared_roots()
   claim if succeeds and limits.half_size >= advised_half {
     result.step_bound() <= 5 * limits.largest_object
   }
@@ -154,7 +155,7 @@ pub fn CopyingHeap.new(limits: Limits) -> CopyingHeap fails BadLimits uses Rando
   start = clock.random_id(1 << 62)
   CopyingHeap {
     pace,
-    halves: Halves(limits.root_count, limits.half_size, limits.largest_object, limits.handle_count),
+    halves: Halves(limits),
     handles: Handles(limits.handle_count, first_serial: start),
     generation: start,
   }

@@ -14,6 +14,7 @@
 // So the program can't store one, and writes need no barrier.
 import ./header { ObjectSize, max_address }
 import ./layout { Layout, Ledger }
+import ./limits { Limits }
 import ./model { Model, Object }
 import ./moving
 
@@ -64,40 +65,24 @@ pub type Halves {
   claim @next_object <= @gap_start <= @gap_end and @next_link <= @links_end
   claim @from.size == @to.size <= max_address
 
-// The words that count against the limit on a heap's size. One is for null.
-pub fn total_size(root_count: Position, half_size: Position) -> Int {
-  1 + root_count + 2 * half_size
-}
-
-pub fn Halves.new(
-  root_count: Position,
-  half_size: Position,
-  largest_object: ObjectSize,
-  handle_count: Position = 0,
-) -> Halves {
-  require total_size(root_count, half_size) + handle_count <= max_address
+pub fn Halves.new(limits: Limits) -> Halves {
+  spec empty = Model.empty(limits.declared_roots())
+  require limits.fit_in_memory()
   claim result.layout().is_sound() and result.ledger.places.size == 0
-  claim result.ledger.model == Model.empty(root_count + handle_count)
+  claim result.ledger.model == empty
 
   // The system may put off supplying a page of zeros until it's used.
   claim not result.to.has(0) and not result.from.has(0) and not result.roots.has(0)
 
   Halves {
-    to: List.filled(half_size, unused),
-    from: List.filled(half_size, unused),
-    largest_object,
-    roots: List.filled(root_count + handle_count, null),
-    root_count,
-    open_roots: root_count,
-    gap_end: half_size,
-    ledger: proof_only(
-      Ledger {
-        model: Model.empty(root_count + handle_count),
-        places: [],
-        owners: [],
-        earlier_steps: 0,
-      }
-    ),
+    to: List.filled(limits.half_size, unused),
+    from: List.filled(limits.half_size, unused),
+    largest_object: limits.largest_object,
+    roots: List.filled(limits.all_roots(), null),
+    root_count: limits.root_count,
+    open_roots: limits.root_count,
+    gap_end: limits.half_size,
+    ledger: proof_only(Ledger { model: empty, places: [], owners: [], earlier_steps: 0 }),
   }
 }
 

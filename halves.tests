@@ -1,5 +1,15 @@
+// The halves have no use for a live limit.
+fn new_halves(
+  root_count: Int,
+  half_size: Int,
+  largest_object: Int,
+  handle_count: Int = 0,
+) -> Halves {
+  Halves(Limits { half_size, live_limit: 0, largest_object, root_count, handle_count })
+}
+
 test "objects are laid out from the end of the half" {
-  var halves = Halves(root_count: 2, half_size: 10, largest_object: 6)
+  var halves = new_halves(root_count: 2, half_size: 10, largest_object: 6)
   expect halves.to.size == 10 and halves.from.size == 10 and halves.roots == [null, null]
 
   object = halves.place(link_count: 2, word_count: 3)
@@ -12,7 +22,7 @@ test "objects are laid out from the end of the half" {
 // A cycle has just begun. Both roots lead to a ring of two objects, which hold 11 and 22, and a
 // third object is garbage. Each of the three takes three words.
 fn flipped_ring() -> Halves {
-  var halves = Halves(root_count: 2, half_size: 12, largest_object: 3)
+  var halves = new_halves(root_count: 2, half_size: 12, largest_object: 3)
   first = halves.place(link_count: 1, word_count: 1)
   second = halves.place(link_count: 1, word_count: 1)
   garbage = halves.place(link_count: 1, word_count: 1)
@@ -49,7 +59,7 @@ test "a scan of any pace copies what's reachable, and leaves the garbage" {
 }
 
 test "a closed root keeps nothing alive, still takes a step, and is null when it's opened again" {
-  var halves = Halves(root_count: 1, half_size: 12, largest_object: 3, handle_count: 2)
+  var halves = new_halves(root_count: 1, half_size: 12, largest_object: 3, handle_count: 2)
   for index in 0..3 {
     if index > 0 { halves.open_root() }
     halves.set_root(index, halves.place(link_count: 0, word_count: 2))
@@ -74,7 +84,7 @@ test "room is kept for the whole from-space until the cycle ends" {
 }
 
 test "each space is exactly one half, and null is in neither" {
-  var halves = Halves(root_count: 0, half_size: 12, largest_object: 3)
+  var halves = new_halves(root_count: 0, half_size: 12, largest_object: 3)
   for _ in 0..3 {
     for position in u32(0)..27 {
       (here, there) = (halves.link_to(position), halves.link_to(position) ^ half_bit)

@@ -16,8 +16,8 @@ pub spec fn Object.blank(link_count: Int, word_count: Int) -> Object {
 
 pub spec fn Object.size(self) -> Int { 1 + @links.size + @words.size }
 
-pub spec fn Model.empty(root_count: Int) -> Model {
-  Model { roots: range_list(0, root_count).map(_ => none), objects: [] }
+pub spec fn Model.empty(all_roots: Int) -> Model {
+  Model { roots: range_list(0, all_roots).map(_ => none), objects: [] }
 }
 
 pub spec fn Model.has(self, id: Int) -> Bool { 0 <= id < @objects.size }

@@ -5,40 +5,7 @@
 // live data and those allocations leave about one part free again, which is room for the next.
 import ./halves { Position }
 import ./header { ObjectSize, max_address }
-
-// What a program declares about its heap. Sizes are in 32-bit words, and an object takes one word
-// for its header, one for each link and one for each word of data.
-pub data Limits {
-  // The size of each half. The more of it that's spare, the less each allocation has to copy.
-  half_size: Position,
-
-  // The most that's ever reachable from the roots, the handles and the object being allocated.
-  live_limit: Position,
-
-  // An object is copied whole, so the longest call grows with this.
-  largest_object: ObjectSize,
-  root_count: Position,
-
-  // The most handles that may be in use at once. A cycle scans each as it does a root.
-  handle_count: Position = 0,
-}
-
-// A handle has a root of its own, a 64-bit serial number and a place in the list of vacant ones.
-const words_per_handle = 4
-
-pub type BadLimits = half_too_small(Size) | too_much_memory
-
-pub BadLimits is Shown {
-  fn text(self) -> Text {
-    match self {
-      // In the smallest half that's allowed, one allocation may have to do a whole cycle.
-      :half_too_small(needed) => "half_size has to be at least {needed} for these limits, "
-        + "and {3 * needed} plus root_count and handle_count to keep every call short"
-      :too_much_memory =>
-        "the roots, the handles and both halves " + "have to take fewer than {max_address} words"
-    }
-  }
-}
+import ./limits { BadLimits, Limits }
 
 // Steps of collection for each word that's allocated.
 type Rate = Int where 0 <= it <= 3 * max_address
@@ -60,7 +27,7 @@ pub type Pace {
   claim @rate <= @top_rate and @top_rate >= 1
   claim @low_room > @limits.largest_object
   claim @is_on_time(
-    work_left: @limits.root_count + @limits.handle_count + 2 * @limits.live_limit,
+    work_left: @limits.declared_roots() + 2 * @limits.live_limit,
     room: @low_room - @limits.largest_object,
   )
 
@@ -73,22 +40,15 @@ pub fn Pace.new(limits: Limits) -> Pace fails BadLimits {
   // The top rate is no higher than it has to be.
   claim if succeeds {
     (result.top_rate - 1) * ((limits.half_size - limits.live_limit) / 2 - limits.largest_object)
-      < max(1, limits.root_count + limits.handle_count + 2 * limits.live_limit)
+      < max(1, limits.declared_roots() + 2 * limits.live_limit)
   }
 
-  // The allocation that starts a cycle can be of the largest size, and has to leave a word of room.
-  needed = limits.live_limit + 2 * (limits.largest_object + 1)
-  if limits.half_size < needed { fail :half_too_small(needed) }
-  for_handles = words_per_handle * limits.handle_count
-  if halves.total_size(limits.root_count, limits.half_size) + for_handles > max_address {
-    fail :too_much_memory
-  }
-
+  limits.check()
   low_room = (limits.half_size - limits.live_limit) / 2
 
   // With no roots and a limit of 0, a rate of 0 would do, until the program went over that limit.
   // Then its cycle would never end.
-  most_work = max(1, limits.root_count + limits.handle_count + 2 * limits.live_limit)
+  most_work = max(1, limits.all_roots() + 2 * limits.live_limit)
   Pace { limits, low_room, top_rate: most_work.ceil_div(low_room - limits.largest_object) }
 }
 

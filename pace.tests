@@ -1,12 +1,12 @@
-const limits = Limits { half_size: 3020, live_limit: 1000, largest_object: 10, root_count: 4 }
+const roomy = Limits { half_size: 3020, live_limit: 1000, largest_object: 10, root_count: 4 }
 
 test "the top rate fits the longest cycle into half of the spare words" {
-  pace = Pace(limits)
+  pace = Pace(roomy)
   expect pace.low_room == 1010 and pace.top_rate == 3 and pace.max_effort() == 30
 }
 
 test "effort rises as the room shrinks, but not past the top rate" {
-  var pace = Pace(limits)
+  var pace = Pace(roomy)
   expect pace.effort(size: 4, work_left: 600, room: 900) == 4
   expect pace.effort(size: 4, work_left: 600, room: 300) == 8
   expect pace.effort(size: 4, work_left: 600, room: 299) == 12
@@ -15,35 +15,35 @@ test "effort rises as the room shrinks, but not past the top rate" {
 }
 
 test "effort doesn't depend on the calls before it" (calls: List<(u8, u8)>) {
-  var pace = Pace(limits)
+  var pace = Pace(roomy)
   for (work_left, room) in calls {
-    var fresh = Pace(limits)
+    var fresh = Pace(roomy)
     expect pace.effort(4, work_left, room) == fresh.effort(4, work_left, room)
   }
 }
 
 test "the work that's left is judged by the live limit until that's known to be wrong" {
-  pace = Pace(limits)
+  pace = Pace(roomy)
   expect pace.work_left(unscanned: 7, copied: 400, from_used: 2015) == 1207
   expect pace.work_left(unscanned: 7, copied: 1000, from_used: 2015) == 7
   expect pace.work_left(unscanned: 7, copied: 1015, from_used: 2015) == 2007
 }
 
 test "limits that can't be met are refused" {
-  expect Pace(Limits { ..limits, half_size: 1022 }) succeeds
-  expect Pace(Limits { ..limits, half_size: 1021 }) fails :half_too_small(1022)
-  expect Pace(Limits { ..limits, half_size: (1 << 30) - 3 }) succeeds
-  expect Pace(Limits { ..limits, half_size: (1 << 30) - 2 }) fails :too_much_memory
+  expect Pace(Limits { ..roomy, half_size: 1022 }) succeeds
+  expect Pace(Limits { ..roomy, half_size: 1021 }) fails :half_too_small(1022)
+  expect Pace(Limits { ..roomy, half_size: (1 << 30) - 3 }) succeeds
+  expect Pace(Limits { ..roomy, half_size: (1 << 30) - 2 }) fails :too_much_memory
 }
 
 test "a handle counts as a root in the top rate, and as four words of memory" {
-  expect Pace(Limits { ..limits, handle_count: 996 }).top_rate == 3
-  expect Pace(Limits { ..limits, handle_count: 997 }).top_rate == 4
+  expect Pace(Limits { ..roomy, handle_count: 996 }).top_rate == 3
+  expect Pace(Limits { ..roomy, handle_count: 997 }).top_rate == 4
 
-  large = Limits { ..limits, half_size: (1 << 30) - 23 }
+  large = Limits { ..roomy, half_size: (1 << 30) - 23 }
   expect Pace(Limits { ..large, handle_count: 10 }) succeeds
   expect Pace(Limits { ..large, handle_count: 11 }) fails :too_much_memory
-  expect Pace(Limits { ..limits, handle_count: max_address }) fails :too_much_memory
+  expect Pace(Limits { ..roomy, handle_count: max_address }) fails :too_much_memory
 }
 
 test "a refusal says what to change" {

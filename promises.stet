@@ -9,7 +9,7 @@ internal spec fn CopyingHeap.is_sound(self) -> Bool {
 // This much also holds partway through an allocation, of the room that it will leave.
 spec fn CopyingHeap.is_sound_with(self, room: Int) -> Bool {
   @halves.to.size == @pace.limits.half_size
-    and @halves.roots.size == @pace.limits.root_count + @pace.limits.handle_count
+    and @halves.roots.size == @pace.limits.declared_roots()
     and @halves.root_count == @pace.limits.root_count
     and @halves.open_roots == @pace.limits.root_count + @handles.open_slots
     and @handles.count() == @pace.limits.handle_count
@@ -162,7 +162,7 @@ internal spec fn CopyingHeap.backlog(self) -> Int { @backlog_with(@halves.room()
 
 spec fn CopyingHeap.backlog_with(self, room: Int) -> Int {
   limits = @pace.limits
-  next_cycle = limits.root_count + limits.handle_count + 2 * limits.live_limit
+  next_cycle = limits.declared_roots() + 2 * limits.live_limit
   if not @halves.is_collecting() {
     return if @is_on_schedule(room) { 0 } else { next_cycle }
   }
@@ -295,11 +295,10 @@ spec fn CopyingHeap.has_refused(self, refusal: Refusal, earlier: CopyingHeap) ->
 // The backlog is never more than a cycle over a whole half, one call, and a cycle at the limit.
 internal proof fn backlog_is_bounded(heap: CopyingHeap) {
   spec limits = heap.limits()
-  spec roots = limits.root_count + limits.handle_count
 
   require heap.is_sound(), heap.is_intact()
 
   claim 0
     <= heap.backlog()
-    <= heap.max_effort() + 2 * (roots + limits.half_size + limits.live_limit)
+    <= heap.max_effort() + 2 * (limits.declared_roots() + limits.half_size + limits.live_limit)
 }

@@ -44,8 +44,7 @@ pub fn heap_recovers(limits: Limits, earlier: [Request], later: [Request]) -> Pr
   // Each refusal takes a call's effort off the backlog, which starts within this bound.
   proof firsttouch.backlog_is_bounded(heap)
   tally = run(edit heap, edit given, edit kept, later)
-  spec roots = limits.root_count + limits.handle_count
-  spec two_cycles = 2 * (roots + limits.half_size + limits.live_limit)
+  spec two_cycles = 2 * (limits.declared_roots() + limits.half_size + limits.live_limit)
   proof_only(
     if tally.most.live <= limits.live_limit {
       heap.max_effort() >= 1 and (tally.refusals - 1) * heap.max_effort() <= two_cycles
