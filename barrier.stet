@@ -29,14 +29,14 @@ inline fn CopyingHeap.follow(edit self, source: Source, kind: CallKind) -> Ref? 
 
 inline fn CopyingHeap.load(self, source: Source) -> u32 {
   match source {
-    :in_root(index) => @halves.root(index)
+    :in_root(index) => @halves.roots.get(index)
     :in_object(object, index) => @halves.to[object.link_slot(index)]
   }
 }
 
 inline fn CopyingHeap.mend(edit self, source: Source, link: u32) {
   match source {
-    :in_root(index) => @halves.set_root(index, link)
+    :in_root(index) => @halves.roots.set(index, link)
     :in_object(object, index) => @halves.store(object.link_slot(index), link)
   }
 }
@@ -97,10 +97,6 @@ inline fn CopyingHeap.ref_to(self, position: u32) -> Ref {
   Ref { position, shape: @halves.to[position], generation: @generation }
 }
 
-inline fn CopyingHeap.root_of(self, handle: Handle) -> Int {
-  @halves.root_count + @handles.slot_of(handle)
-}
-
 // Writes need no barrier, since the program is never given a stale link to store.
 inline fn CopyingHeap.write_root(edit self, index: Int, target: Ref?) {
   spec before = old self
@@ -108,7 +104,7 @@ inline fn CopyingHeap.write_root(edit self, index: Int, target: Ref?) {
   spec is_proper = before.is_intact() and before.is_own(target)
 
   link = @link_to(target)
-  @halves.set_root(index, link)
+  @halves.roots.set(index, link)
   @halves.note_write(proof_only(written))
   proof if is_proper {
     layout.set_root_is_sound(before.layout(), index, before.target_of(target), link)

@@ -16,7 +16,7 @@ part promises, proofs/calls
 
 import clock
 import ./halves { Halves, Position, null }
-import ./handles { Handles }
+import ./handles
 import ./header
 import ./layout { Layout }
 import ./limits
@@ -100,7 +100,6 @@ pub data Report {
 pub unique type CopyingHeap {
   halves: Halves,
   pace: Pace,
-  handles: Handles,
 
   // Counts allocations, and so tells a valid Ref from one that has expired. It starts at a random
   // number, so the same comparison tells this heap's Refs from another's.
@@ -153,12 +152,7 @@ pub fn CopyingHeap.new(limits: Limits) -> CopyingHeap fails BadLimits uses Rando
 
   pace = Pace(limits)
   start = clock.random_id(1 << 62)
-  CopyingHeap {
-    pace,
-    halves: Halves(limits),
-    handles: Handles(limits.handle_count, first_serial: start),
-    generation: start,
-  }
+  CopyingHeap { pace, halves: Halves(limits, first_serial: start), generation: start }
 }
 
 // Don't make a call below `inline` if it has work of its own. Its guards would be proved again
@@ -239,11 +233,11 @@ pub fn CopyingHeap.root(edit self, index: Int) -> Ref? {
   spec target = (old self).model().roots.get(index) else none
 
   claim if is_proper { @has_read(target, :root, result, old self) }
-  claim if result is some(found) { @is_read_from(found, @halves.roots[index]) }
+  claim if result is some(found) { @is_read_from(found, @halves.roots.links[index]) }
   claim never allocates
   claim never frees
 
-  @follow(:in_root(@halves.numbered_root(index)), :root)
+  @follow(:in_root(@halves.roots.index_of_number(index)), :root)
 }
 
 pub fn CopyingHeap.link(edit self, object: Ref, index: Int) -> Ref? {
@@ -281,7 +275,7 @@ pub fn CopyingHeap.set_root(edit self, index: Int, target: Ref?) {
   claim never allocates
   claim never frees
 
-  @write_root(@halves.numbered_root(index), target)
+  @write_root(@halves.roots.index_of_number(index), target)
 }
 
 pub fn CopyingHeap.set_link(edit self, object: Ref, index: Int, target: Ref?) {
@@ -357,11 +351,11 @@ pub fn CopyingHeap.hold(edit self, object: Ref) -> Handle fails OutOfHandles {
   claim never frees
 
   // The Ref is checked even if there turns out to be no handle.
-  _ = @unexpired(object)
-  handle = @handles.hand_out()
-  index = @root_of(handle)
-  if index == @halves.open_roots { @halves.open_root() }
-  @write_root(index, object)
+  link = @link_to(object)
+  handle = @halves.roots.hold(link)
+  spec (index, id) = (@root_of(handle), before.id_of(object))
+  @halves.note_write(proof_only(before.model().with_root(index, id)))
+  proof if is_proper { layout.hold_is_sound(before.layout(), index, id, link) }
   handle
 }
 
@@ -369,12 +363,12 @@ pub fn CopyingHeap.hold(edit self, object: Ref) -> Handle fails OutOfHandles {
 pub fn CopyingHeap.read(edit self, handle: Handle) -> Ref {
   spec before = old self
   claim if before.is_intact() { @has_read(before.held_by(handle), :handle, result, before) }
-  claim @is_read_from(result, @halves.roots[@halves.root_count + handles.slot(handle)])
+  claim @is_read_from(result, @halves.roots.links[@root_of(handle)])
   claim before.has_handle(handle)
   claim never allocates
   claim never frees
 
-  @follow(:in_root(@root_of(handle)), :handle) else halves.corrupt()
+  @follow(:in_root(@halves.roots.index_of_handle(handle)), :handle) else halves.corrupt()
 }
 
 // Makes the handle, and so each copy of it, hold another object.
@@ -387,7 +381,7 @@ pub fn CopyingHeap.repoint(edit self, handle: Handle, object: Ref) {
   claim never allocates
   claim never frees
 
-  @write_root(@root_of(handle), object)
+  @write_root(@halves.roots.index_of_handle(handle), object)
 }
 
 // Ends the handle and each copy of it, which makes room for another.
@@ -399,15 +393,18 @@ pub fn CopyingHeap.release(edit self, handle: Handle) {
   claim never allocates
   claim never frees
 
-  @write_root(@root_of(handle), none)
-  @handles.release(handle)
+  @halves.roots.release(handle)
+  @halves.note_write(proof_only(before.model().with_root(@root_of(handle), none)))
+  proof if before.is_intact() {
+    layout.set_root_is_sound(before.layout(), @root_of(handle), none, null)
+  }
 }
 
 // Ends every handle that's in use, even those that the program has lost, and returns their number.
 // It takes a fixed time, however many there are.
 pub fn CopyingHeap.release_all(edit self) -> Int {
   spec before = old self
-  spec root_count = before.halves.root_count
+  spec root_count = before.halves.roots.numbered_count
   spec written = before.model().without_roots_from(root_count)
   claim if before.is_intact() { @has_written(written, before) }
   claim if before.has_true_handles() { @has_true_handles() }
@@ -424,15 +421,15 @@ pub fn CopyingHeap.release_all(edit self) -> Int {
   }
 
   // A loop that cleared the roots wouldn't show in the steps, and could be far over their bound.
-  claim @halves.roots == before.halves.roots
+  claim @halves.roots.links == before.halves.roots.links
   claim never panics
   claim never allocates
   claim never frees
 
-  @halves.close_handle_roots()
+  released_count = @halves.roots.release_all()
   @halves.note_write(proof_only(written))
   proof if before.is_intact() { layout.close_roots_is_sound(before.layout(), root_count) }
-  @handles.release_all()
+  released_count
 }
 
 pub fn CopyingHeap.report(self) -> Report {
@@ -451,8 +448,8 @@ pub fn CopyingHeap.report(self) -> Report {
     step_bound: @step_bound(),
     cycles_started: @cycles_started,
     most_copied: @most_copied(),
-    handles_in_use: @handles.in_use,
-    most_handles_in_use: @handles.most_in_use,
+    handles_in_use: @halves.roots.handles.in_use,
+    most_handles_in_use: @halves.roots.handles.most_in_use,
   }
 }
 

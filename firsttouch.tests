@@ -229,9 +229,9 @@ test "an old address that the scan has missed isn't given out" {
   expect tasks.isolated(() => {
     var heap = CopyingHeap(small)
     heap.set_root(0, heap.allocate([], [7]))
-    missed = heap.halves.root(0)
+    missed = heap.halves.roots.get(0)
     heap.run_whole_cycle()
-    heap.halves.set_root(0, missed)
+    heap.halves.roots.set(0, missed)
     heap.root(0) is none
   }) fails tasks.StopReport { .. }
 }
@@ -426,12 +426,12 @@ fn collection_steps(before: Halves, after: Halves, size: Int, has_flipped: Bool)
   // The old cycle ended, and a new one began.
   new_words = before.to.size - before.gap_end + size
   copied = after.from_used - new_words
-  whole_cycle = after.roots.size + copied + visits(after.from[..copied])
+  whole_cycle = after.roots.links.size + copied + visits(after.from[..copied])
   whole_cycle - steps_in_cycle(before) + after.copied()
 }
 
 fn steps_in_cycle(space: Halves) -> Int {
-  reached = space.roots.size + visits(space.to[..space.next_object])
+  reached = space.roots.links.size + visits(space.to[..space.next_object])
   reached - space.roots_left - (space.links_end - space.next_link) + space.copied()
 }
 
@@ -452,9 +452,9 @@ fn Twins.expect_same_objects(self) {
   space = @heap.halves
   stale = halves.half_bit
   var addresses = Map<Id, u32>(), pending = List<(u32, Id?)>()
-  for index, id in @plain.roots { pending.push((space.root(index), id)) }
+  for index, id in @plain.roots { pending.push((space.roots.get(index), id)) }
   for index, id in @plain.handles {
-    pending.push((space.root(@heap.root_of(@handles[index])), some(id)))
+    pending.push((space.roots.get(space.roots.index_of_handle(@handles[index])), some(id)))
   }
 
   for each_held in @held {

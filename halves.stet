@@ -17,6 +17,7 @@ import ./layout { Layout, Ledger }
 import ./limits { Limits }
 import ./model { Model, Object }
 import ./moving
+import ./roots { Roots }
 
 pub const half_bit: u32 = 1 << 31
 
@@ -36,13 +37,6 @@ pub type Halves {
   pub readonly to: List<u32>,
   pub readonly from: List<u32>,
   pub readonly largest_object: ObjectSize,
-
-  // The first root_count are those that the program numbers. Each of the rest belongs to a handle.
-  pub readonly roots: List<u32>,
-  pub readonly root_count: Position,
-
-  // The roots from here on are closed. They count as null, whatever was left in them.
-  pub readonly open_roots: Position,
   pub readonly to_half: Half = 0,
 
   // The words that objects, live or not, took up when the from-space was left.
@@ -59,28 +53,29 @@ pub type Halves {
   pub readonly links_end: Position = 0,
   pub readonly next_object: Position = 0,
 
+  // These are writable, since Roots keeps its own rules.
+  pub roots: Roots,
+
   // What the memory stands for, which layout.stet explains.
   pub readonly ledger: ProofOnly<Ledger>,
-} where gap_end <= to.size and root_count <= open_roots <= roots.size
+} where gap_end <= to.size
   claim @next_object <= @gap_start <= @gap_end and @next_link <= @links_end
   claim @from.size == @to.size <= max_address
 
-pub fn Halves.new(limits: Limits) -> Halves {
+pub fn Halves.new(limits: Limits, first_serial: Int) -> Halves {
   spec empty = Model.empty(limits.declared_roots())
-  require limits.fit_in_memory()
+  require limits.fit_in_memory(), first_serial >= 0
   claim result.layout().is_sound() and result.ledger.places.size == 0
   claim result.ledger.model == empty
 
   // The system may put off supplying a page of zeros until it's used.
-  claim not result.to.has(0) and not result.from.has(0) and not result.roots.has(0)
+  claim not result.to.has(0) and not result.from.has(0) and not result.roots.links.has(0)
 
   Halves {
     to: List.filled(limits.half_size, unused),
     from: List.filled(limits.half_size, unused),
     largest_object: limits.largest_object,
-    roots: List.filled(limits.all_roots(), null),
-    root_count: limits.root_count,
-    open_roots: limits.root_count,
+    roots: Roots(limits, first_serial),
     gap_end: limits.half_size,
     ledger: proof_only(Ledger { model: empty, places: [], owners: [], earlier_steps: 0 }),
   }
@@ -145,37 +140,6 @@ pub inline fn Halves.note_object(edit self, before: ProofOnly<Layout>, object: P
   }
 }
 
-// Tests the program's index, which mustn't reach a handle's root.
-pub inline fn Halves.numbered_root(self, index: Int) -> Int {
-  require 0 <= index < @root_count
-
-  index
-}
-
-pub inline fn Halves.root(self, index: Int) -> u32 {
-  require 0 <= index < @open_roots
-
-  @roots[index]
-}
-
-pub inline fn Halves.set_root(edit self, index: Int, link: u32) {
-  require 0 <= index < @open_roots
-
-  @roots[index] = link
-}
-
-// Opens the first of the closed roots, as null.
-pub inline fn Halves.open_root(edit self) {
-  require @open_roots < @roots.size
-
-  proof if @layout().is_sound() { layout.open_root_is_sound(@layout()) }
-  @roots[@open_roots] = null
-  @open_roots += 1
-}
-
-// Drops what all the handles' roots lead to, without visiting them.
-pub inline fn Halves.close_handle_roots(edit self) { @open_roots = @root_count }
-
 // These two convert between a position in the to-space and the link that leads there.
 
 pub inline fn Halves.link_to(self, position: u32) -> u32 {
@@ -235,7 +199,7 @@ pub fn Halves.flip(edit self, newest: ProofOnly<u32?>) {
   swap(edit @to, edit @from)
   @to_half ^= half_bit
   (@gap_start, @gap_end) = (0, @to.size)
-  (@roots_left, @next_link, @links_end, @next_object) = (@roots.size, 0, 0, 0)
+  (@roots_left, @next_link, @links_end, @next_object) = (@roots.links.size, 0, 0, 0)
 }
 
 // Scans until it has taken `effort` steps or the cycle has ended, and returns the steps that it
@@ -265,8 +229,9 @@ pub inline fn Halves.scan(edit self, effort: Size) -> Int {
   edit from = @from[..]
   while left > 0 {
     invariant now == Layout { ..now, to, from, gap_start, next_link, links_end, next_object }
-    invariant now == Layout { ..now, roots: @roots, roots_left: @roots_left, gap_end, to_half }
-    invariant now.open_roots == @open_roots
+    invariant now
+      == Layout { ..now, roots: @roots.links, roots_left: @roots_left, gap_end, to_half }
+    invariant now.open_roots == @roots.open_count()
     invariant now.follows(start, effort - left)
 
     if next_link < links_end {
@@ -317,19 +282,19 @@ fn Halves.scan_roots(edit self, effort: Size) -> Size {
   while steps < effort and @roots_left > 0 {
     invariant @layout().follows(start, steps)
 
-    index = @roots.size - @roots_left
-    if index < @open_roots and @is_in_from_space(@root(index)) {
+    index = @roots.links.size - @roots_left
+    if index < @roots.open_count() and @is_in_from_space(@roots.get(index)) {
       proof if start.is_sound() {
         layout.read_root(@layout(), index)
-        layout.read_target(@layout(), @root(index), @ledger.model.roots[index])
+        layout.read_target(@layout(), @roots.get(index), @ledger.model.roots[index])
       }
 
-      (position, copied) = @move(@root(index))
+      (position, copied) = @move(@roots.get(index))
       proof if start.is_sound() {
         layout.set_root_is_sound(@layout(), index, @ledger.model.roots[index], @link_to(position))
       }
 
-      @set_root(index, @link_to(position))
+      @roots.set(index, @link_to(position))
       steps += copied
     }
 
@@ -348,8 +313,8 @@ pub spec fn Halves.layout(self) -> Layout {
   Layout {
     to: @to,
     from: @from,
-    roots: @roots,
-    open_roots: @open_roots,
+    roots: @roots.links,
+    open_roots: @roots.open_count(),
     to_half: @to_half,
     gap_start: @gap_start,
     gap_end: @gap_end,
@@ -371,8 +336,7 @@ spec fn Halves.is_later_in_cycle_than(self, earlier: Halves) -> Bool {
   @gap_start >= earlier.gap_start
     and @gap_end == earlier.gap_end
     and @to.size == earlier.to.size
-    and @roots.size == earlier.roots.size
-    and @root_count == earlier.root_count
-    and @open_roots == earlier.open_roots
+    and @roots.numbered_count == earlier.roots.numbered_count
+    and identical(@roots.handles, earlier.roots.handles)
     and @from_used == earlier.from_used
 }

@@ -5,12 +5,13 @@ fn new_halves(
   largest_object: Int,
   handle_count: Int = 0,
 ) -> Halves {
-  Halves(Limits { half_size, live_limit: 0, largest_object, root_count, handle_count })
+  limits = Limits { half_size, live_limit: 0, largest_object, root_count, handle_count }
+  Halves(limits, first_serial: 0)
 }
 
 test "objects are laid out from the end of the half" {
   var halves = new_halves(root_count: 2, half_size: 10, largest_object: 6)
-  expect halves.to.size == 10 and halves.from.size == 10 and halves.roots == [null, null]
+  expect halves.to.size == 10 and halves.from.size == 10 and halves.roots.links == [null, null]
 
   object = halves.place(link_count: 2, word_count: 3)
   expect object == 4 and halves.gap() == 4
@@ -31,7 +32,7 @@ fn flipped_ring() -> Halves {
     halves.store(Int(object) + 2, u32(word))
   }
 
-  for index in 0..2 { halves.set_root(index, first) }
+  for index in 0..2 { halves.roots.set(index, first) }
   halves.flip(proof_only(none))
   halves
 }
@@ -40,9 +41,9 @@ test "an object is copied when it's first touched, and only then" {
   var halves = flipped_ring()
   expect halves.copied() == 0
 
-  expect halves.move(halves.root(0)) == (0, 3)
-  expect halves.move(halves.root(0)) == (0, 0)
-  expect halves.move(halves.root(1)) == (0, 0)
+  expect halves.move(halves.roots.get(0)) == (0, 3)
+  expect halves.move(halves.roots.get(0)) == (0, 0)
+  expect halves.move(halves.roots.get(1)) == (0, 0)
   expect halves.move(halves.to[1]) == (3, 3)
   expect halves.move(halves.to[4]) == (0, 0)
 }
@@ -54,24 +55,26 @@ test "a scan of any pace copies what's reachable, and leaves the garbage" {
 
   // That's two roots, two headers, two links and six copied words.
   expect steps == 12 and halves.copied() == 6
-  expect halves.root(0) == half_bit and halves.root(1) == half_bit
+  expect halves.roots.get(0) == half_bit and halves.roots.get(1) == half_bit
   expect halves.to[1..3] == [half_bit + 3, 11] and halves.to[4..6] == [half_bit, 22]
 }
 
-test "a closed root keeps nothing alive, still takes a step, and is null when it's opened again" {
+test "a closed root keeps nothing alive, still takes a step, and loses its link when it's opened again" {
   var halves = new_halves(root_count: 1, half_size: 12, largest_object: 3, handle_count: 2)
-  for index in 0..3 {
-    if index > 0 { halves.open_root() }
-    halves.set_root(index, halves.place(link_count: 0, word_count: 2))
+  halves.roots.set(0, halves.place(link_count: 0, word_count: 2))
+  for _ in 0..2 {
+    _ = halves.roots.hold(halves.place(link_count: 0, word_count: 2))
   }
 
   halves.flip(proof_only(none))
-  halves.close_handle_roots()
+  expect halves.roots.release_all() == 2
 
   // That's three roots, and the header and three copied words of the numbered root's object.
   expect halves.scan(100) == 7 and halves.copied() == 3
-  halves.open_root()
-  expect halves.root(0) == half_bit and halves.root(1) == null
+  handle = halves.roots.hold(half_bit)
+  expect halves.roots.get(0) == half_bit and halves.roots.get(1) == half_bit
+  halves.roots.release(handle)
+  expect halves.roots.get(1) == null
 }
 
 test "room is kept for the whole from-space until the cycle ends" {

@@ -1,5 +1,5 @@
-// Keeps track of which handles are in use. Each has a slot, and the object that it holds is in the
-// heap's root for that slot.
+// Keeps track of which handles are in use. Each has a slot, and roots.stet keeps the object that it
+// holds in that slot's root.
 //
 // Slots are reused, but serial numbers never are. So a handle that has been released can't pass for
 // the one that has taken its slot.
@@ -10,7 +10,7 @@ import ./halves { Position }
 
 // Keeps an object alive, and finds it again after any number of allocations. Copies of a handle are
 // the same handle. It has no `==`, since two that differ may hold one object.
-pub type Handle { slot: Position, serial: Serial }
+pub type Handle { internal readonly slot: Position, serial: Serial }
 
 type Serial = Int where it >= 0
 
@@ -129,8 +129,6 @@ fn released() -> never { panic("a Handle has been released, or is from another h
 // The rest are the terms of the claims.
 
 pub spec fn Handles.count(self) -> Int { @serials.size }
-
-pub spec fn slot(handle: Handle) -> Int { handle.slot }
 
 pub spec fn Handles.is_vacant(self, slot: Int) -> Bool { @serial_in(slot) == vacant }
 

@@ -9,10 +9,9 @@ internal spec fn CopyingHeap.is_sound(self) -> Bool {
 // This much also holds partway through an allocation, of the room that it will leave.
 spec fn CopyingHeap.is_sound_with(self, room: Int) -> Bool {
   @halves.to.size == @pace.limits.half_size
-    and @halves.roots.size == @pace.limits.declared_roots()
-    and @halves.root_count == @pace.limits.root_count
-    and @halves.open_roots == @pace.limits.root_count + @handles.open_slots
-    and @handles.count() == @pace.limits.handle_count
+    and @halves.roots.links.size == @pace.limits.declared_roots()
+    and @halves.roots.numbered_count == @pace.limits.root_count
+    and @handles().count() == @pace.limits.handle_count
     and @halves.largest_object == @pace.limits.largest_object
     and 0 <= @longest_call.steps <= @step_bound()
     and @has_true_shortcuts()
@@ -105,39 +104,48 @@ internal spec fn CopyingHeap.object_of(self, links: [Ref?], words: [u32]) -> mod
   model.Object { links: links.map(link => @target_of(link)), words }
 }
 
+spec fn CopyingHeap.handles(self) -> handles.Handles { @halves.roots.handles }
+
+// The index of a handle's root, in memory and in the model.
+spec fn CopyingHeap.root_of(self, handle: Handle) -> Int {
+  @halves.roots.numbered_count + handle.slot
+}
+
 // The handle is in use. A call that's given any other doesn't return.
-internal spec fn CopyingHeap.has_handle(self, handle: Handle) -> Bool { @handles.has(handle) }
+internal spec fn CopyingHeap.has_handle(self, handle: Handle) -> Bool { @handles().has(handle) }
 
 // No later hold can give this handle.
 internal spec fn CopyingHeap.has_handed_out(self, handle: Handle) -> Bool {
-  @handles.has_handed_out(handle)
+  @handles().has_handed_out(handle)
 }
 
-internal spec fn CopyingHeap.handles_in_use(self) -> Int { @handles.in_use }
+internal spec fn CopyingHeap.handles_in_use(self) -> Int { @handles().in_use }
 
-internal spec fn CopyingHeap.most_handles_in_use(self) -> Int { @handles.most_in_use }
+internal spec fn CopyingHeap.most_handles_in_use(self) -> Int { @handles().most_in_use }
 
 // Which of the model's objects a handle holds, or none if it isn't in use.
 internal spec fn CopyingHeap.held_by(self, handle: Handle) -> Int? {
-  if @has_handle(handle) { @held_in(handles.slot(handle)) } else { none }
+  if @has_handle(handle) { @held_in(handle.slot) } else { none }
 }
 
 spec fn CopyingHeap.held_in(self, slot: Int) -> Int? {
-  @model().roots.get(@halves.root_count + slot) else none
+  @model().roots.get(@halves.roots.numbered_count + slot) else none
 }
 
 // A handle that's in use has an object, and a vacant slot keeps nothing alive.
 internal spec fn CopyingHeap.has_true_handles(self) -> Bool {
-  @model().roots.size == @halves.root_count + @handles.count()
-    and every slot in 0..@handles.count() { (@held_in(slot) is none) == @handles.is_vacant(slot) }
+  @model().roots.size == @halves.roots.numbered_count + @handles().count()
+    and every slot in 0..@handles().count() {
+      (@held_in(slot) is none) == @handles().is_vacant(slot)
+    }
 }
 
 // The same handles are in use, and hold the same objects.
 spec fn CopyingHeap.keeps_handles_of(self, earlier: CopyingHeap) -> Bool {
-  identical(@handles, earlier.handles)
-    and @halves.root_count == earlier.halves.root_count
+  identical(@handles(), earlier.handles())
+    and @halves.roots.numbered_count == earlier.halves.roots.numbered_count
     and @model().roots.size == earlier.model().roots.size
-    and every slot in 0..@handles.count() { @held_in(slot) == earlier.held_in(slot) }
+    and every slot in 0..@handles().count() { @held_in(slot) == earlier.held_in(slot) }
 }
 
 spec fn CopyingHeap.has_counted(self, change: Int, earlier: CopyingHeap) -> Bool {
@@ -235,8 +243,7 @@ spec fn CopyingHeap.has_written(self, written: Model, earlier: CopyingHeap) -> B
 
 // A hold, a repoint or a release writes its own handle's root, and disturbs no other handle.
 spec fn CopyingHeap.has_put(self, handle: Handle, target: Int?, earlier: CopyingHeap) -> Bool {
-  index = @halves.root_count + handles.slot(handle)
-  @has_written(earlier.model().with_root(index, target), earlier)
+  @has_written(earlier.model().with_root(@root_of(handle), target), earlier)
     and @has_true_handles()
     and @held_by(handle) == target
     and @has_handed_out(handle)

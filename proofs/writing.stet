@@ -63,13 +63,20 @@ pub proof fn set_root_is_sound(before: Layout, index: Int, target: Int?, link: u
   }
 }
 
-pub proof fn open_root_is_sound(before: Layout) {
-  spec roots = replaced(before.roots, before.open_roots, null)
-  spec after = Layout { ..before, roots, open_roots: before.open_roots + 1 }
+// A hold writes a root that's open, or else the first of the closed ones, which that opens.
+pub proof fn hold_is_sound(before: Layout, index: Int, id: Int, link: u32) {
+  spec after = Layout {
+    ..before,
+    roots: replaced(before.roots, index, link),
+    open_roots: max(before.open_roots, index + 1),
+    model: before.model.with_root(index, id),
+  }
 
-  require before.is_sound(), before.open_roots >= 0
+  require before.is_sound(), 0 <= index <= before.open_roots, before.leads_to(link, id, false)
 
   claim after.is_sound()
+
+  unfold before.is_sound()
 }
 
 pub proof fn close_roots_is_sound(before: Layout, first: Int) {
