@@ -38,8 +38,8 @@ simd fn CopyingHeap.make_room(edit self, size: Int) -> Int {
   require size >= 1
   claim if succeeds { @has_reserved(size, result, old self) }
   claim if (old self).is_intact() and fails refusal { @has_refused(refusal, old self) }
-  claim if fails and (old self).is_sound() {
-    @is_sound() and (size > @pace.limits.largest_object or not @is_within_limit())
+  claim if fails and (old self).keeps_pace() {
+    @keeps_pace() and (size > @pace.limits.largest_object or not @is_within_limit())
   }
 
   if @is_too_large(size) { fail Refusal.too_large }
@@ -106,12 +106,12 @@ fn CopyingHeap.store_blank(edit self, link_count: Count, word_count: Count) -> u
 fn CopyingHeap.publish(edit self, object: u32, steps: Int) -> Ref {
   spec before = (old self).layout()
   spec id = before.places.size - 1
-  spec is_proper = before.is_sound() and before.is_at(id, object)
+  spec is_proper = before.is_intact() and before.is_at(id, object)
   spec is_reserved =
     (old self).can_publish(steps, (old self).halves.room()) and object == before.gap_end
 
   claim @model() == before.model and @generation == old @generation + 1
-  claim if is_reserved { @is_sound() }
+  claim if is_reserved { @keeps_pace() }
   claim if is_proper {
     @is_intact()
       and @is_valid(result)
@@ -140,7 +140,7 @@ fn CopyingHeap.publish(edit self, object: u32, steps: Int) -> Ref {
 simd fn CopyingHeap.start_cycle_with(edit self, object: u32, steps: Int) -> u32 {
   spec before = (old self).layout()
   spec id = before.id_in_to(object)
-  spec is_proper = before.is_sound() and before.is_at(id, object)
+  spec is_proper = before.is_intact() and before.is_at(id, object)
   claim @model() == before.model
   claim if is_proper {
     @is_intact()
@@ -165,8 +165,8 @@ simd fn CopyingHeap.start_cycle_with(edit self, object: u32, steps: Int) -> u32 
 fn CopyingHeap.start_cycle(edit self, newest: ProofOnly<u32?>) {
   spec before = (old self).layout()
   claim @layout() == before.after_flip(before.target_at(newest))
-  claim if before.is_sound() { @is_intact() and @steps_since(old self) == 0 }
-  claim if before.is_sound() {
+  claim if before.is_intact() { @is_intact() and @steps_since(old self) == 0 }
+  claim if before.is_intact() {
     @layout().live_at_flip() <= @model().live_size(before.target_at(newest))
       and @most_copied_earlier <= (old self).most_to_copy()
   }
@@ -175,8 +175,8 @@ fn CopyingHeap.start_cycle(edit self, newest: ProofOnly<u32?>) {
   @cycles_started += 1
   (@quick_size, @flip_below) = (0, 0)
   @halves.flip(newest)
-  proof if before.is_sound() {
-    layout.flip_is_sound(before, before.target_at(newest))
+  proof if before.is_intact() {
+    layout.intact_after_flip(before, before.target_at(newest))
     layout.flip_keeps_only_live(before, before.target_at(newest))
     layout.copies_only_live(before)
   }

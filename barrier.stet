@@ -21,7 +21,7 @@ inline fn CopyingHeap.follow(edit self, source: Source, kind: CallKind) -> Ref? 
   if link == null { return none }
   position = @bring_over(link, kind)
   new_link = @halves.link_to(position)
-  proof if is_proper { mending_is_sound(old self, @layout(), source, new_link) }
+  proof if is_proper { intact_after_mend(old self, @layout(), source, new_link) }
   @mend(source, new_link)
   proof if is_proper { refs_are_kept(old self, self) }
   @ref_to(position)
@@ -48,8 +48,8 @@ simd fn CopyingHeap.bring_over(edit self, link: u32, kind: CallKind) -> u32 {
   spec before = old self
 
   claim @layout().has_moved(link, result, before.layout())
-  claim if before.is_sound() {
-    @is_sound() and @has_recorded_read(kind, @halves.copied() - before.halves.copied(), before)
+  claim if before.keeps_pace() {
+    @keeps_pace() and @has_recorded_read(kind, @halves.copied() - before.halves.copied(), before)
   }
 
   claim if before.is_intact() and before.layout().has_old(link - before.layout().from_half()) {
@@ -107,6 +107,6 @@ inline fn CopyingHeap.write_root(edit self, index: Int, target: Ref?) {
   @halves.roots.set(index, link)
   @halves.note_write(proof_only(written))
   proof if is_proper {
-    layout.set_root_is_sound(before.layout(), index, before.target_of(target), link)
+    layout.intact_after_set_root(before.layout(), index, before.target_of(target), link)
   }
 }

@@ -119,7 +119,7 @@ pub unique type CopyingHeap {
   claim every pub method {
     @pace.limits == old @pace.limits
       and @max_effort() == (old self).max_effort()
-      and if (old self).is_sound() { @is_sound() }
+      and if (old self).keeps_pace() { @keeps_pace() }
   }
   claim every pub method except [hold, repoint, release, release_all] {
     @keeps_handles_of(old self)
@@ -131,7 +131,7 @@ pub unique type CopyingHeap {
 // It fails if the limits can't work together. A lack of memory stops the program instead.
 pub fn CopyingHeap.new(limits: Limits) -> CopyingHeap fails BadLimits uses Random {
   claim succeeds == (Pace(limits) succeeds)
-  claim if succeeds { result.is_sound() and result.pace.limits == limits }
+  claim if succeeds { result.keeps_pace() and result.pace.limits == limits }
   claim if succeeds {
     result.is_intact()
       and result.model() == Model.empty(limits.declared_roots())
@@ -173,11 +173,11 @@ pub inline fn CopyingHeap.allocate(edit self, links: [Ref?], words: [u32]) -> Re
 
   claim if is_proper and succeeds { @has_added(contents, result, old self) }
   claim if is_proper and fails refusal { @has_refused(refusal, old self) }
-  claim if (old self).is_sound() {
+  claim if (old self).keeps_pace() {
     (fails :too_large) == (contents.size() > @pace.limits.largest_object)
   }
 
-  claim if (old self).is_sound() and @is_within_limit() {
+  claim if (old self).keeps_pace() and @is_within_limit() {
     succeeds == (1 + links.size + words.size <= @pace.limits.largest_object)
   }
 
@@ -193,7 +193,7 @@ pub inline fn CopyingHeap.allocate(edit self, links: [Ref?], words: [u32]) -> Re
   steps = @reserve(size_with(links.size, words.size))
   proof if is_proper { object_is_kept(old self, self, links, words) }
   object = @store_object(links, words)
-  prove if (old self).is_sound() { @can_publish(steps, @halves.room()) }
+  prove if (old self).keeps_pace() { @can_publish(steps, @halves.room()) }
   @publish(object, steps)
 }
 
@@ -205,11 +205,11 @@ pub inline fn CopyingHeap.allocate_blank(edit self, link_count: Count, word_coun
 
   claim if is_proper and succeeds { @has_added(contents, result, old self) }
   claim if is_proper and fails refusal { @has_refused(refusal, old self) }
-  claim if (old self).is_sound() {
+  claim if (old self).keeps_pace() {
     (fails :too_large) == (1 + link_count + word_count > @pace.limits.largest_object)
   }
 
-  claim if (old self).is_sound() and @is_within_limit() {
+  claim if (old self).keeps_pace() and @is_within_limit() {
     succeeds == (1 + link_count + word_count <= @pace.limits.largest_object)
   }
 
@@ -219,7 +219,7 @@ pub inline fn CopyingHeap.allocate_blank(edit self, link_count: Count, word_coun
 
   steps = @reserve(size_with(link_count, word_count))
   object = @store_blank(link_count, word_count)
-  prove if (old self).is_sound() { @can_publish(steps, @halves.room()) }
+  prove if (old self).keeps_pace() { @can_publish(steps, @halves.room()) }
   @publish(object, steps)
 }
 
@@ -292,7 +292,7 @@ pub fn CopyingHeap.set_link(edit self, object: Ref, index: Int, target: Ref?) {
   @halves.store(slot, link)
   @halves.note_write(proof_only(written))
   proof if is_proper {
-    layout.set_link_is_sound(before.layout(), id, index, before.target_of(target), link)
+    layout.intact_after_set_link(before.layout(), id, index, before.target_of(target), link)
   }
 }
 
@@ -309,7 +309,13 @@ pub fn CopyingHeap.set_word(edit self, object: Ref, index: Int, value: u32) {
   @halves.note_write(proof_only(written))
   proof if is_proper {
     ref_has_shape(before, object)
-    layout.set_word_is_sound(before.layout(), before.id_of(object), object.position, index, value)
+    layout.intact_after_set_word(
+      before.layout(),
+      before.id_of(object),
+      object.position,
+      index,
+      value,
+    )
   }
 }
 
@@ -344,7 +350,7 @@ pub fn CopyingHeap.hold(edit self, object: Ref) -> Handle fails OutOfHandles {
   }
 
   claim if succeeds { @has_counted(1, before) }
-  claim if before.is_sound() { fails == (before.handles_in_use() == @limits().handle_count) }
+  claim if before.keeps_pace() { fails == (before.handles_in_use() == @limits().handle_count) }
   claim if fails { identical(self, before) }
   claim before.accepts(object)
   claim never allocates
@@ -355,7 +361,7 @@ pub fn CopyingHeap.hold(edit self, object: Ref) -> Handle fails OutOfHandles {
   handle = @halves.roots.hold(link)
   spec (index, id) = (@root_of(handle), before.id_of(object))
   @halves.note_write(proof_only(before.model().with_root(index, id)))
-  proof if is_proper { layout.hold_is_sound(before.layout(), index, id, link) }
+  proof if is_proper { layout.intact_after_hold(before.layout(), index, id, link) }
   handle
 }
 
@@ -396,7 +402,7 @@ pub fn CopyingHeap.release(edit self, handle: Handle) {
   @halves.roots.release(handle)
   @halves.note_write(proof_only(before.model().with_root(@root_of(handle), none)))
   proof if before.is_intact() {
-    layout.set_root_is_sound(before.layout(), @root_of(handle), none, null)
+    layout.intact_after_set_root(before.layout(), @root_of(handle), none, null)
   }
 }
 
@@ -428,12 +434,12 @@ pub fn CopyingHeap.release_all(edit self) -> Int {
 
   released_count = @halves.roots.release_all()
   @halves.note_write(proof_only(written))
-  proof if before.is_intact() { layout.close_roots_is_sound(before.layout(), root_count) }
+  proof if before.is_intact() { layout.intact_after_close_roots(before.layout(), root_count) }
   released_count
 }
 
 pub fn CopyingHeap.report(self) -> Report {
-  claim if @is_sound() and result.longest_call is some(call) { call.steps <= result.step_bound }
+  claim if @keeps_pace() and result.longest_call is some(call) { call.steps <= result.step_bound }
   claim result.step_bound == (@pace.top_rate + 3) * @limits().largest_object
   claim result.longest_call == @longest()
   claim if @is_intact() { result.most_copied <= @most_to_copy() }

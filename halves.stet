@@ -65,7 +65,7 @@ pub type Halves {
 pub fn Halves.new(limits: Limits, first_serial: Int) -> Halves {
   spec empty = Model.empty(limits.declared_roots())
   require limits.fit_in_memory(), first_serial >= 0
-  claim result.layout().is_sound() and result.ledger.places.size == 0
+  claim result.layout().is_intact() and result.ledger.places.size == 0
   claim result.ledger.model == empty
 
   // The system may put off supplying a page of zeros until it's used.
@@ -127,16 +127,16 @@ pub inline fn Halves.note_write(edit self, model: ProofOnly<Model>) {
 pub inline fn Halves.note_object(edit self, before: ProofOnly<Layout>, object: ProofOnly<Object>) {
   proved require @layout() == Layout { ..before, to: @to, gap_end: before.gap_end - object.size() }
   claim @layout() == before.after_allocation(object, @to)
-  claim if before.is_sound() and before.is_allocation(object, @to) {
-    @layout().is_sound()
+  claim if before.is_intact() and before.is_allocation(object, @to) {
+    @layout().is_intact()
       and before.places.size == before.model.objects.size
       and @layout().live_at_flip() == before.live_at_flip()
       and @layout().steps() == before.steps() + object.size()
   }
 
   @ledger = proof_only(before.after_allocation(object, @to).ledger())
-  proof if before.is_sound() and before.is_allocation(object, @to) {
-    layout.allocation_is_sound(before, object, @to)
+  proof if before.is_intact() and before.is_allocation(object, @to) {
+    layout.intact_after_allocation(before, object, @to)
   }
 }
 
@@ -177,9 +177,9 @@ pub inline fn Halves.move(edit self, link: u32) -> (u32, Size) {
   @gap_start += copied
   spec after = before.after_move(object, copied, @to, @from)
   @ledger = proof_only(after.ledger())
-  proof if before.is_sound() and before.has_old(old_position) {
+  proof if before.is_intact() and before.has_old(old_position) {
     prove object == old_position
-    layout.move_is_sound(before, object, position, copied, @to, @from)
+    layout.intact_after_move(before, object, position, copied, @to, @from)
     layout.read_header(after, before.id_in_from(object), position)
   }
 
@@ -284,21 +284,26 @@ fn Halves.scan_roots(edit self, effort: Size) -> Size {
 
     index = @roots.links.size - @roots_left
     if index < @roots.open_count() and @is_in_from_space(@roots.get(index)) {
-      proof if start.is_sound() {
+      proof if start.is_intact() {
         layout.read_root(@layout(), index)
         layout.read_target(@layout(), @roots.get(index), @ledger.model.roots[index])
       }
 
       (position, copied) = @move(@roots.get(index))
-      proof if start.is_sound() {
-        layout.set_root_is_sound(@layout(), index, @ledger.model.roots[index], @link_to(position))
+      proof if start.is_intact() {
+        layout.intact_after_set_root(
+          @layout(),
+          index,
+          @ledger.model.roots[index],
+          @link_to(position),
+        )
       }
 
       @roots.set(index, @link_to(position))
       steps += copied
     }
 
-    proof if start.is_sound() { layout.pass_root_is_sound(@layout()) }
+    proof if start.is_intact() { layout.intact_after_pass_root(@layout()) }
     @roots_left -= 1
     steps += 1
   }

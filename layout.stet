@@ -55,9 +55,10 @@ pub spec fn Place.size(self) -> Int { 1 + @link_count + @word_count }
 
 pub spec fn Place.header(self) -> Int { @word_count * 0x1_0000 + @link_count }
 
-pub spec fn Layout.is_sound(self) -> Bool {
+// The memory holds the model.
+pub spec fn Layout.is_intact(self) -> Bool {
   opaque
-  @is_in_order()
+  @has_bounds()
     and @has_places()
     and @has_owners()
     and @has_headers()
@@ -88,7 +89,8 @@ pub spec fn Layout.is_at(self, id: Int, position: Int) -> Bool {
 
 pub spec fn Layout.from_half(self) -> Int { half_bit - @to_half }
 
-spec fn Layout.is_in_order(self) -> Bool {
+// The positions that divide the to-space are in order, and each list has the right size.
+spec fn Layout.has_bounds(self) -> Bool {
   0 <= @next_link <= @links_end <= @next_object <= @gap_start <= @gap_end <= @to.size
     and @from.size == @to.size < null
     and 0 <= @roots_left <= @roots.size
@@ -282,8 +284,8 @@ pub spec fn Layout.keeps_places_of(self, earlier: Layout) -> Bool {
 // Nothing has happened since an earlier layout but this many steps of collecting.
 pub spec fn Layout.follows(self, earlier: Layout, steps: Int) -> Bool {
   @model == earlier.model
-    and if earlier.is_sound() {
-      @is_sound()
+    and if earlier.is_intact() {
+      @is_intact()
         and @keeps_places_of(earlier)
         and @live_at_flip() == earlier.live_at_flip()
         and @steps() == earlier.steps() + steps
@@ -293,7 +295,7 @@ pub spec fn Layout.follows(self, earlier: Layout, steps: Int) -> Bool {
 // The object that a stale link led to has its one copy at this position.
 pub spec fn Layout.has_moved(self, link: Int, position: Int, earlier: Layout) -> Bool {
   old_position = link - earlier.from_half()
-  if earlier.is_sound() and earlier.has_old(old_position) {
+  if earlier.is_intact() and earlier.has_old(old_position) {
     @follows(earlier, @gap_start - earlier.gap_start)
       and @has_object_at(position)
       and @id_in_to(position) == earlier.id_in_from(old_position)
@@ -301,7 +303,7 @@ pub spec fn Layout.has_moved(self, link: Int, position: Int, earlier: Layout) ->
 }
 
 // The rest say what each change to the halves does to their layout. The lemmas in proofs/ show that
-// each one keeps it sound.
+// each one keeps it intact.
 
 // The object at a position in the from-space has been moved, which copied `copied` words.
 pub spec fn Layout.after_move(self, object: Int, copied: Int, to: [u32], from: [u32]) -> Layout {

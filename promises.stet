@@ -1,13 +1,14 @@
 // The terms that firsttouch.stet's claims are written in. None of this is compiled.
 part of firsttouch
 
-// The collector is keeping its pace. This holds of a new heap, and after every call.
-internal spec fn CopyingHeap.is_sound(self) -> Bool {
-  @is_sound_with(@halves.room()) and (@halves.is_collecting() or @halves.room() >= @pace.low_room)
+// The heap has the sizes in its limits, and the collector is keeping its pace. This holds of a new
+// heap, and after every call.
+internal spec fn CopyingHeap.keeps_pace(self) -> Bool {
+  @keeps_pace_with(@halves.room()) and (@halves.is_collecting() or @halves.room() >= @pace.low_room)
 }
 
 // This much also holds partway through an allocation, of the room that it will leave.
-spec fn CopyingHeap.is_sound_with(self, room: Int) -> Bool {
+spec fn CopyingHeap.keeps_pace_with(self, room: Int) -> Bool {
   @halves.to.size == @pace.limits.half_size
     and @halves.roots.links.size == @pace.limits.declared_roots()
     and @halves.roots.numbered_count == @pace.limits.root_count
@@ -69,7 +70,7 @@ internal spec fn CopyingHeap.model(self) -> Model { @halves.ledger.model }
 
 // The memory holds the model. This is true of a new heap, and after every call whose Refs are its
 // own.
-internal spec fn CopyingHeap.is_intact(self) -> Bool { @layout().is_sound() }
+internal spec fn CopyingHeap.is_intact(self) -> Bool { @layout().is_intact() }
 
 spec fn CopyingHeap.layout(self) -> Layout { @halves.layout() }
 
@@ -262,7 +263,7 @@ spec fn CopyingHeap.has_read(
 ) -> Bool {
   @is_in_same_cycle_as(earlier)
     and @model() == earlier.model()
-    and (if earlier.is_sound() { @has_recorded_read(kind, @steps_since(earlier), earlier) })
+    and (if earlier.keeps_pace() { @has_recorded_read(kind, @steps_since(earlier), earlier) })
     and @target_of(answer) == target
     and if answer is some(object) { @is_valid(object) }
 }
@@ -279,7 +280,7 @@ spec fn CopyingHeap.has_added(
     and @is_valid(answer)
     and @id_of(answer) == earlier.model().objects.size
     and @most_to_copy() <= max(earlier.most_to_copy(), @live_size(answer))
-    and if earlier.is_sound() {
+    and if earlier.keeps_pace() {
       @is_recovering(answer, false, earlier)
         and @has_recorded(:allocate, @steps_since(earlier), earlier)
     }
@@ -292,7 +293,7 @@ spec fn CopyingHeap.has_refused(self, refusal: Refusal, earlier: CopyingHeap) ->
     and @model() == earlier.model()
     and @generation > earlier.generation
     and @most_to_copy() <= max(earlier.most_to_copy(), @live_size(none))
-    and if earlier.is_sound() {
+    and if earlier.keeps_pace() {
       earlier.backlog() > 0
         and @is_recovering(none, true, earlier)
         and @has_recorded(:allocate, @steps_since(earlier), earlier)
@@ -303,7 +304,7 @@ spec fn CopyingHeap.has_refused(self, refusal: Refusal, earlier: CopyingHeap) ->
 internal proof fn backlog_is_bounded(heap: CopyingHeap) {
   spec limits = heap.limits()
 
-  require heap.is_sound(), heap.is_intact()
+  require heap.keeps_pace(), heap.is_intact()
 
   claim 0
     <= heap.backlog()

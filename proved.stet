@@ -128,8 +128,8 @@ spec fn Kept.is_true_of(self, heap: CopyingHeap) -> Bool {
 }
 
 // The claims on the calls ask for this much, and this shows that they always get it.
-spec fn is_in_order(heap: CopyingHeap, given: [Ref?], kept: Kept) -> Bool {
-  heap.is_sound()
+spec fn is_ready_for_call(heap: CopyingHeap, given: [Ref?], kept: Kept) -> Bool {
+  heap.keeps_pace()
     and heap.is_intact()
     and kept.is_true_of(heap)
     and every link in given { heap.is_own(link) }
@@ -156,13 +156,13 @@ fn run(
   edit kept: Kept,
   requests: [Request],
 ) -> Tally {
-  proved require is_in_order(heap, given, kept)
-  claim is_in_order(heap, given, kept) and result.explains(old heap, heap)
+  proved require is_ready_for_call(heap, given, kept)
+  claim is_ready_for_call(heap, given, kept) and result.explains(old heap, heap)
 
   var tally = Tally { refusals: 0, most: proof_only(Peaks {}) }
   for request in requests {
     // Each call leaves the heap, and all the Refs so far, as the next one needs them.
-    invariant is_in_order(heap, given, kept) and tally.explains(old heap, heap)
+    invariant is_ready_for_call(heap, given, kept) and tally.explains(old heap, heap)
 
     call = make_call(edit heap, edit given, edit kept, request)
     spec most = Peaks {
@@ -182,8 +182,8 @@ fn make_call(
   edit kept: Kept,
   request: Request,
 ) -> Tally {
-  proved require is_in_order(heap, given, kept)
-  claim is_in_order(heap, given, kept) and result.explains(old heap, heap)
+  proved require is_ready_for_call(heap, given, kept)
+  claim is_ready_for_call(heap, given, kept) and result.explains(old heap, heap)
 
   var answer: Ref? = none, is_full = false
   match request {

@@ -8,7 +8,7 @@ spec fn CopyingHeap.has_reserved(self, size: Int, steps: Int, earlier: CopyingHe
   @layout().follows(earlier.layout(), steps - size)
     and @generation == earlier.generation
     and @most_copied_earlier == earlier.most_copied_earlier
-    and if earlier.is_sound() {
+    and if earlier.keeps_pace() {
       size <= @pace.limits.largest_object
         and @can_publish(steps, room)
         and @has_recorded(:allocate, steps, earlier)
@@ -18,7 +18,7 @@ spec fn CopyingHeap.has_reserved(self, size: Int, steps: Int, earlier: CopyingHe
 
 // An allocation that leaves less than `low_room` will start a cycle, and has steps to spare for it.
 spec fn CopyingHeap.can_publish(self, steps: Int, room: Int) -> Bool {
-  @is_sound_with(room)
+  @keeps_pace_with(room)
     and (@halves.is_collecting() or @flip_below == @halves.gap_start + @pace.low_room)
     and steps + @pace.limits.largest_object <= @step_bound()
     and steps <= @longest_call.steps
@@ -54,24 +54,24 @@ proof fn source_leads_to_target(heap: CopyingHeap, source: Source, link: u32) {
 }
 
 // The barrier stores a link to the same target, in the layout that the move has left.
-proof fn mending_is_sound(heap: CopyingHeap, moved: Layout, source: Source, link: u32) {
+proof fn intact_after_mend(heap: CopyingHeap, moved: Layout, source: Source, link: u32) {
   spec target = heap.target_in(source)
   spec mended = match source {
     :in_root(index) => Layout { ..moved, roots: model.replaced(moved.roots, index, link) }
     :in_object(object, index) => moved.after_store(object.position + 1 + index, link)
   }
 
-  require heap.is_intact(), heap.has_source(source), moved.is_sound()
+  require heap.is_intact(), heap.has_source(source), moved.is_intact()
   require moved.model == heap.model(), moved.keeps_places_of(heap.layout())
   require moved.open_roots == heap.layout().open_roots, moved.leads_to(link, target, false)
 
-  claim mended.is_sound()
+  claim mended.is_intact()
 
   match source {
-    :in_root(index) => layout.set_root_is_sound(moved, index, target, link)
+    :in_root(index) => layout.intact_after_set_root(moved, index, target, link)
     :in_object(object, index) => {
       ref_has_shape(heap, object)
-      layout.set_link_is_sound(moved, heap.id_of(object), index, target, link)
+      layout.intact_after_set_link(moved, heap.id_of(object), index, target, link)
     }
   }
 }
@@ -86,7 +86,7 @@ proof fn ref_has_shape(heap: CopyingHeap, object: Ref) {
 }
 
 proof fn link_is_fresh(heap: CopyingHeap, later: Layout, link: Ref?) {
-  require heap.is_intact(), later.is_sound(), later.keeps_places_of(heap.layout())
+  require heap.is_intact(), later.is_intact(), later.keeps_places_of(heap.layout())
   require if link is some(object) { heap.is_valid(object) }
   claim if link is some(object) {
     later.leads_to(later.to_half + object.position, heap.id_of(object), false)

@@ -1,7 +1,7 @@
-// Each step of a cycle keeps a layout sound, and leaves its model alone.
+// Each step of a cycle keeps a layout intact, and leaves its model alone.
 part of layout
 
-pub proof fn move_is_sound(
+pub proof fn intact_after_move(
   before: Layout,
   object: Int,
   position: Int,
@@ -12,45 +12,49 @@ pub proof fn move_is_sound(
   spec id = before.id_in_from(object)
   spec after = before.after_move(object, copied, to, from)
 
-  require before.is_sound(), before.has_old(object)
+  require before.is_intact(), before.has_old(object)
   require is_move(
     before.to, before.from, to, from, object, before.gap_start, before.gap_end, position, copied,
   )
 
-  claim after.is_sound() and after.is_at(id, position) and after.keeps_places_of(before)
+  claim after.is_intact() and after.is_at(id, position) and after.keeps_places_of(before)
   claim after.live_at_flip() == before.live_at_flip() and after.steps() == before.steps() + copied
 
-  unfold before.is_sound()
+  unfold before.is_intact()
   prove before.has_header(id)
   if copied != 0 {
     prove before.place(id).to < 0
       and before.place(id).from == object
       and copied == before.place(id).size()
-    copy_is_sound(before, object, copied, to, from)
+    intact_after_copy(before, object, copied, to, from)
   }
 }
 
-proof fn copy_is_sound(before: Layout, object: Int, copied: Int, to: [u32], from: [u32]) {
+proof fn intact_after_copy(before: Layout, object: Int, copied: Int, to: [u32], from: [u32]) {
   spec place = before.place(before.id_in_from(object))
   spec after = before.after_move(object, copied, to, from)
 
-  require before.is_sound(), place.from == object, object >= 0, place.to < 0, copied == place.size()
+  require before.is_intact(),
+    place.from == object,
+    object >= 0,
+    place.to < 0,
+    copied == place.size()
   require not header.is_moved(word_at(before.from, object))
   require is_move(
     before.to, before.from, to, from, object, before.gap_start, before.gap_end, before.gap_start,
     copied,
   )
 
-  claim after.is_sound()
+  claim after.is_intact()
 
-  unfold before.is_sound()
-  prove after.is_in_order()
+  unfold before.is_intact()
+  prove after.has_bounds()
   prove after.has_places()
   prove after.has_headers()
   prove after.has_words()
   prove after.has_links()
   prove after.has_roots()
-  unfold after.is_sound()
+  unfold after.is_intact()
 }
 
 // The link that the scan is at belongs to a copy.
@@ -58,7 +62,7 @@ pub proof fn read_next_link(layout: Layout) {
   spec id = layout.owner(layout.next_link)
   spec position = layout.place(id).to
 
-  require layout.is_sound(), layout.next_link < layout.links_end
+  require layout.is_intact(), layout.next_link < layout.links_end
 
   claim layout.is_at(id, position)
   claim 0 <= layout.next_link - position - 1 < layout.model.object(id).links.size
@@ -66,42 +70,42 @@ pub proof fn read_next_link(layout: Layout) {
 
 // The scan can pass a link or a root once it isn't stale.
 
-pub proof fn pass_link_is_sound(before: Layout) {
+pub proof fn intact_after_pass_link(before: Layout) {
   spec link = word_at(before.to, before.next_link)
   spec after = Layout { ..before, next_link: before.next_link + 1 }
 
-  require before.is_sound(), before.next_link < before.links_end
+  require before.is_intact(), before.next_link < before.links_end
   require not 0 <= link - before.from_half() < before.to.size
 
-  claim after.is_sound()
+  claim after.is_intact()
 
   if after.next_link < after.links_end {
     prove after.owner(after.next_link) == before.owner(before.next_link)
   }
 }
 
-pub proof fn pass_root_is_sound(before: Layout) {
+pub proof fn intact_after_pass_root(before: Layout) {
   spec link = before.root(before.roots.size - before.roots_left)
   spec after = Layout { ..before, roots_left: before.roots_left - 1 }
 
-  require before.is_sound(), before.roots_left > 0
+  require before.is_intact(), before.roots_left > 0
   require not 0 <= link - before.from_half() < before.to.size
 
-  claim after.is_sound()
+  claim after.is_intact()
 
-  unfold before.is_sound()
+  unfold before.is_intact()
 }
 
-pub proof fn pass_header_is_sound(before: Layout) {
+pub proof fn intact_after_pass_header(before: Layout) {
   spec after = before.after_header()
 
-  require before.is_sound(),
+  require before.is_intact(),
     before.next_link == before.links_end,
     before.next_object < before.gap_start
 
-  claim after.is_sound() and after.steps() == before.steps() + 1
+  claim after.is_intact() and after.steps() == before.steps() + 1
 
-  unfold before.is_sound()
+  unfold before.is_intact()
   id = before.owner(before.next_object)
   prove before.is_at(id, before.next_object)
   read_header(before, id, before.next_object)
@@ -111,21 +115,21 @@ pub proof fn pass_header_is_sound(before: Layout) {
     place => place.data_below(before.next_object),
     place => place.data_below(after.next_object),
   )
-  prove after.is_in_order()
+  prove after.has_bounds()
   prove after.has_places()
   if after.next_link < after.links_end { prove after.owner(after.next_link) == id }
   prove after.has_owners()
   prove after.has_links()
-  unfold after.is_sound()
+  unfold after.is_intact()
 }
 
-pub proof fn flip_is_sound(before: Layout, newest: Int?) {
+pub proof fn intact_after_flip(before: Layout, newest: Int?) {
   spec after = before.after_flip(newest)
 
-  require before.is_sound(), before.roots_left == 0, before.next_link == before.links_end
+  require before.is_intact(), before.roots_left == 0, before.next_link == before.links_end
   require before.next_object == before.gap_start
 
-  claim after.is_sound() and after.steps() == before.steps()
+  claim after.is_intact() and after.steps() == before.steps()
   claim if newest is some(id) and before.place(id).to >= 0 {
     after.leads_to(before.link_to(newest), newest, true)
   }
@@ -136,7 +140,7 @@ pub proof fn flip_is_sound(before: Layout, newest: Int?) {
     if root is some(id) { before.model.is_live(newest, id) }
   }
 
-  prove after.is_in_order()
+  prove after.has_bounds()
   prove after.has_places()
   prove after.has_headers()
   prove after.has_words()
@@ -159,12 +163,12 @@ pub proof fn flip_is_sound(before: Layout, newest: Int?) {
 pub proof fn flip_keeps_only_live(before: Layout, newest: Int?) {
   spec after = before.after_flip(newest)
 
-  require before.is_sound()
+  require before.is_intact()
 
   claim after.live_at_flip() <= before.model.live_size(newest)
   claim after.live_at_flip() <= before.used()
 
-  unfold before.is_sound()
+  unfold before.is_intact()
   ids = range_list(0, before.places.size)
   prove every id in ids { before.fits(before.places[id], before.model.object(id)) }
   prove after.live_at_flip()
@@ -174,7 +178,7 @@ pub proof fn flip_keeps_only_live(before: Layout, newest: Int?) {
 }
 
 pub proof fn copies_only_live(layout: Layout) {
-  require layout.is_sound()
+  require layout.is_intact()
   claim layout.gap_start <= layout.live_at_flip() <= layout.to.size
   claim layout.links_end <= layout.next_object and layout.roots_left <= layout.roots.size
 }
@@ -200,7 +204,7 @@ pub proof fn scan_stale_link(
 
   claim moved.after_store(now.next_link, link).follows(start, steps + copied)
 
-  if start.is_sound() {
+  if start.is_intact() {
     holder = now.owner(now.next_link)
     at = now.place(holder).to
     index = now.next_link - at - 1
@@ -212,8 +216,8 @@ pub proof fn scan_stale_link(
     // The stale link leads to the old position of its target, so that's the object that was moved.
     read_link(now, holder, at, index)
     read_target(now, word_at(now.to, now.next_link), target)
-    move_is_sound(now, object, position, copied, to, from)
-    set_link_is_sound(moved, holder, index, target, link)
+    intact_after_move(now, object, position, copied, to, from)
+    intact_after_set_link(moved, holder, index, target, link)
   }
 }
 
@@ -222,12 +226,12 @@ pub proof fn scan_link(start: Layout, steps: Int, now: Layout) {
   require not 0 <= word_at(now.to, now.next_link) - now.from_half() < now.to.size
   claim Layout { ..now, next_link: now.next_link + 1 }.follows(start, steps + 1)
 
-  if start.is_sound() { pass_link_is_sound(now) }
+  if start.is_intact() { intact_after_pass_link(now) }
 }
 
 pub proof fn scan_header(start: Layout, steps: Int, now: Layout) {
   require now.follows(start, steps), now.next_link == now.links_end, now.next_object < now.gap_start
   claim now.after_header().follows(start, steps + 1)
 
-  if start.is_sound() { pass_header_is_sound(now) }
+  if start.is_intact() { intact_after_pass_header(now) }
 }

@@ -1,11 +1,11 @@
-// What a sound layout says of one object, one link or one root.
+// What an intact layout says of one object, one link or one root.
 part of layout
 
 pub proof fn read_header(layout: Layout, id: Int, position: Int) {
   spec place = layout.place(id)
   spec object = layout.model.object(id)
 
-  require layout.is_sound(), layout.is_at(id, position)
+  require layout.is_intact(), layout.is_at(id, position)
 
   claim layout.id_in_to(position) == id and layout.model.has(id) and place.size() <= max_object_size
   claim position + place.size() <= layout.to.size and word_at(layout.to, position) == place.header()
@@ -17,20 +17,20 @@ pub proof fn read_header(layout: Layout, id: Int, position: Int) {
 pub proof fn read_link(layout: Layout, id: Int, position: Int, index: Int) {
   spec links = layout.model.object(id).links
 
-  require layout.is_sound(), layout.is_at(id, position), 0 <= index < links.size
+  require layout.is_intact(), layout.is_at(id, position), 0 <= index < links.size
 
   claim layout.leads_to(word_at(layout.to, position + 1 + index), links[index], true)
 }
 
 pub proof fn read_root(layout: Layout, index: Int) {
-  require layout.is_sound(), 0 <= index < layout.open_roots <= layout.roots.size
+  require layout.is_intact(), 0 <= index < layout.open_roots <= layout.roots.size
   claim layout.roots.size == layout.model.roots.size
   claim layout.leads_to(layout.roots[index], layout.model.roots[index], true)
 }
 
 // The barrier's tests tell the three kinds of link apart.
 pub proof fn read_target(layout: Layout, link: Int, target: Int?) {
-  require layout.is_sound(), layout.leads_to(link, target, true)
+  require layout.is_intact(), layout.leads_to(link, target, true)
   claim (link == null) == (target is none)
   claim if 0 <= link - layout.to_half < layout.to.size {
     target == layout.id_in_to(link - layout.to_half) and layout.has_object_at(link - layout.to_half)
@@ -41,5 +41,5 @@ pub proof fn read_target(layout: Layout, link: Int, target: Int?) {
     target is none
   }
 
-  unfold layout.is_sound()
+  unfold layout.is_intact()
 }

@@ -1,70 +1,70 @@
-// Each of the program's writes keeps a layout sound, if the model gets the same write.
+// Each of the program's writes keeps a layout intact, if the model gets the same write.
 part of layout
 
-pub proof fn set_word_is_sound(before: Layout, id: Int, position: Int, index: Int, value: u32) {
+pub proof fn intact_after_set_word(before: Layout, id: Int, position: Int, index: Int, value: u32) {
   spec object = before.model.object(id)
   spec stored = before.after_store(position + 1 + object.links.size + index, value)
   spec after = Layout { ..stored, model: before.model.with_word(id, index, value) }
 
-  require before.is_sound(), before.is_at(id, position), 0 <= index < object.words.size
+  require before.is_intact(), before.is_at(id, position), 0 <= index < object.words.size
 
-  claim after.is_sound()
+  claim after.is_intact()
 
-  unfold before.is_sound()
-  prove after.is_in_order()
+  unfold before.is_intact()
+  prove after.has_bounds()
   prove after.has_places()
   prove after.has_owners()
   prove after.has_headers()
   prove after.has_words()
   prove after.has_links()
   prove after.has_roots()
-  unfold after.is_sound()
+  unfold after.is_intact()
 }
 
-pub proof fn set_link_is_sound(before: Layout, id: Int, index: Int, target: Int?, link: u32) {
+pub proof fn intact_after_set_link(before: Layout, id: Int, index: Int, target: Int?, link: u32) {
   spec position = before.place(id).to
   spec stored = before.after_store(position + 1 + index, link)
   spec after = Layout { ..stored, model: before.model.with_link(id, index, target) }
 
-  require before.is_sound(),
+  require before.is_intact(),
     before.is_at(id, position),
     0 <= index < before.model.object(id).links.size
   require before.leads_to(link, target, false)
 
-  claim after.is_sound()
+  claim after.is_intact()
 
   // The barrier and the scan store a link to the same target.
-  claim if target == before.model.object(id).links[index] { stored.is_sound() }
+  claim if target == before.model.object(id).links[index] { stored.is_intact() }
 
-  unfold before.is_sound()
-  prove after.is_in_order()
+  unfold before.is_intact()
+  prove after.has_bounds()
   prove after.has_places()
   prove after.has_owners()
   prove after.has_headers()
   prove after.has_words()
   prove after.has_links()
   prove after.has_roots()
-  unfold after.is_sound()
+  unfold after.is_intact()
   if target == before.model.object(id).links[index] { prove after.model == before.model }
 }
 
-pub proof fn set_root_is_sound(before: Layout, index: Int, target: Int?, link: u32) {
+pub proof fn intact_after_set_root(before: Layout, index: Int, target: Int?, link: u32) {
   spec stored = Layout { ..before, roots: replaced(before.roots, index, link) }
   spec after = Layout { ..stored, model: before.model.with_root(index, target) }
 
-  require before.is_sound(), index < before.open_roots, before.leads_to(link, target, false)
+  require before.is_intact(), index < before.open_roots, before.leads_to(link, target, false)
 
-  claim after.is_sound()
-  claim if before.model.roots.get(index) is some(root) and root == target { stored.is_sound() }
+  claim after.is_intact()
+  claim if before.model.roots.get(index) is some(root) and root == target { stored.is_intact() }
 
-  unfold before.is_sound()
+  unfold before.is_intact()
   if before.model.roots.get(index) is some(root) and root == target {
     prove after.model == before.model
   }
 }
 
 // A hold writes a root that's open, or else the first of the closed ones, which that opens.
-pub proof fn hold_is_sound(before: Layout, index: Int, id: Int, link: u32) {
+pub proof fn intact_after_hold(before: Layout, index: Int, id: Int, link: u32) {
   spec after = Layout {
     ..before,
     roots: replaced(before.roots, index, link),
@@ -72,22 +72,22 @@ pub proof fn hold_is_sound(before: Layout, index: Int, id: Int, link: u32) {
     model: before.model.with_root(index, id),
   }
 
-  require before.is_sound(), 0 <= index <= before.open_roots, before.leads_to(link, id, false)
+  require before.is_intact(), 0 <= index <= before.open_roots, before.leads_to(link, id, false)
 
-  claim after.is_sound()
+  claim after.is_intact()
 
-  unfold before.is_sound()
+  unfold before.is_intact()
 }
 
-pub proof fn close_roots_is_sound(before: Layout, first: Int) {
+pub proof fn intact_after_close_roots(before: Layout, first: Int) {
   spec after = Layout { ..before, open_roots: first, model: before.model.without_roots_from(first) }
 
-  require before.is_sound(), first <= before.open_roots
+  require before.is_intact(), first <= before.open_roots
 
-  claim after.is_sound()
+  claim after.is_intact()
 
-  unfold before.is_sound()
-  unfold after.is_sound()
+  unfold before.is_intact()
+  unfold after.is_intact()
 }
 
 // Whether `to` is the to-space with this object at the end of its gap.
@@ -106,22 +106,22 @@ pub spec fn Layout.is_allocation(self, object: Object, to: [u32]) -> Bool {
     }
 }
 
-pub proof fn allocation_is_sound(before: Layout, object: Object, to: [u32]) {
+pub proof fn intact_after_allocation(before: Layout, object: Object, to: [u32]) {
   spec after = before.after_allocation(object, to)
 
-  require before.is_sound(), before.is_allocation(object, to)
+  require before.is_intact(), before.is_allocation(object, to)
 
-  claim after.is_sound() and before.places.size == before.model.objects.size
+  claim after.is_intact() and before.places.size == before.model.objects.size
   claim after.live_at_flip() == before.live_at_flip()
     and after.steps() == before.steps() + object.size()
 
-  unfold before.is_sound()
-  prove after.is_in_order()
+  unfold before.is_intact()
+  prove after.has_bounds()
   prove after.has_places()
   prove after.has_owners()
   prove after.has_headers()
   prove after.has_words()
   prove after.has_links()
   prove after.has_roots()
-  unfold after.is_sound()
+  unfold after.is_intact()
 }
