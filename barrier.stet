@@ -30,14 +30,14 @@ inline fn CopyingHeap.follow(edit self, source: Source, kind: CallKind) -> Ref? 
 inline fn CopyingHeap.load(self, source: Source) -> u32 {
   match source {
     :in_root(index) => @halves.roots.get(index)
-    :in_object(object, index) => @halves.to[object.link_slot(index)]
+    :in_object(object, index) => @halves.to[object.link_position(index)]
   }
 }
 
 inline fn CopyingHeap.mend(edit self, source: Source, link: u32) {
   match source {
     :in_root(index) => @halves.roots.set(index, link)
-    :in_object(object, index) => @halves.store(object.link_slot(index), link)
+    :in_object(object, index) => @halves.store(object.link_position(index), link)
   }
 }
 
@@ -63,15 +63,15 @@ simd fn CopyingHeap.bring_over(edit self, link: u32, kind: CallKind) -> u32 {
   position
 }
 
-// A slot is the position of a link or a data word. These two test the program's index.
+// These two test the program's index, and return where that link or data word is in the to-space.
 
-inline fn Ref.link_slot(self, index: Int) -> Int {
+inline fn Ref.link_position(self, index: Int) -> Int {
   require 0 <= index < header.link_count(@shape)
 
   Int(@position) + 1 + index
 }
 
-inline fn Ref.word_slot(self, index: Int) -> Int {
+inline fn Ref.word_position(self, index: Int) -> Int {
   require 0 <= index < header.word_count(@shape)
 
   Int(@position) + 1 + header.link_count(@shape) + index

@@ -29,7 +29,7 @@ pub type Handle = handles.Handle
 pub type OutOfHandles = handles.OutOfHandles
 
 // The ranges of the numbers in Limits. Test one that's read at run time with `of`.
-pub type WordCount = halves.Position
+pub type WordCount = limits.WordCount
 pub type ObjectSize = header.ObjectSize
 
 // A number of links or data words to ask for. A Size wouldn't do, since a request that's larger
@@ -113,7 +113,7 @@ pub unique type CopyingHeap {
   // These two let an allocation between cycles skip `make_room`, and are 0 during a cycle. An
   // object of up to `quick_size` words is allowed, fits and can't make the longest call. One that's
   // placed below `flip_below` starts the next cycle.
-  quick_size: Position = 0,
+  quick_size: WordCount = 0,
   flip_below: Position = 0,
 }
   claim every pub method {
@@ -246,7 +246,10 @@ pub fn CopyingHeap.link(edit self, object: Ref, index: Int) -> Ref? {
   spec target = (old self).model().object(id).links.get(index) else none
 
   claim if is_proper { @has_read(target, :link, result, old self) }
-  claim if result is some(found) { @is_read_from(found, @halves.to[object.link_slot(index)]) }
+  claim if result is some(found) {
+    @is_read_from(found, @halves.to[object.link_position(index)])
+  }
+
   claim (old self).accepts(object)
   claim never allocates
   claim never frees
@@ -261,9 +264,9 @@ pub fn CopyingHeap.word(self, object: Ref, index: Int) -> u32 {
   claim never allocates
   claim never frees
 
-  slot = @unexpired(object).word_slot(index)
+  position = @unexpired(object).word_position(index)
   proof if is_proper { ref_has_shape(self, object) }
-  @halves.to[slot]
+  @halves.to[position]
 }
 
 pub fn CopyingHeap.set_root(edit self, index: Int, target: Ref?) {
@@ -288,8 +291,8 @@ pub fn CopyingHeap.set_link(edit self, object: Ref, index: Int, target: Ref?) {
   claim never allocates
   claim never frees
 
-  (slot, link) = (@unexpired(object).link_slot(index), @link_to(target))
-  @halves.store(slot, link)
+  (position, link) = (@unexpired(object).link_position(index), @link_to(target))
+  @halves.store(position, link)
   @halves.note_write(proof_only(written))
   proof if is_proper {
     layout.intact_after_set_link(before.layout(), id, index, before.target_of(target), link)
@@ -305,7 +308,7 @@ pub fn CopyingHeap.set_word(edit self, object: Ref, index: Int, value: u32) {
   claim never allocates
   claim never frees
 
-  @halves.store(@unexpired(object).word_slot(index), value)
+  @halves.store(@unexpired(object).word_position(index), value)
   @halves.note_write(proof_only(written))
   proof if is_proper {
     ref_has_shape(before, object)

@@ -29,7 +29,7 @@ test "an object holds what it was given, and what's written to it" {
 
 test "an object's links come before its data" {
   object = Ref { position: 4, shape: header.in_place(links: 2, words: 3), generation: 0 }
-  expect object.link_slot(0) == 5 and object.word_slot(2) == 9
+  expect object.link_position(0) == 5 and object.word_position(2) == 9
 }
 
 test "a blank object is blank, even in memory that has been used" {
@@ -195,7 +195,7 @@ type Mistake =
   | read_root_past_end
   | root_before_start
 
-fn make_mistake(mistake: Mistake?, handle_count: Position) {
+fn make_mistake(mistake: Mistake?, handle_count: WordCount) {
   var heap = CopyingHeap(Limits { ..small, handle_count })
   stale = heap.allocate_blank(1, 1)
   fresh = heap.allocate_blank(1, 1)

@@ -14,7 +14,7 @@
 // So the program can't store one, and writes need no barrier.
 import ./header { ObjectSize, max_address }
 import ./layout { Layout, Ledger }
-import ./limits { Limits }
+import ./limits { Limits, WordCount }
 import ./model { Model, Object }
 import ./moving
 import ./roots { Roots }
@@ -28,6 +28,7 @@ pub const null: u32 = 0x7fff_ffff
 // start, and not in the middle of some later call.
 const unused: u32 = 0x7fff_ffff
 
+// The index of a word in a half, or the end of a range of them.
 pub type Position = Int where 0 <= it <= max_address
 
 // A half's number, as it stands in an address.
@@ -40,7 +41,7 @@ pub type Halves {
   pub readonly to_half: Half = 0,
 
   // The words that objects, live or not, took up when the from-space was left.
-  pub readonly from_used: Position = 0,
+  pub readonly from_used: WordCount = 0,
 
   // The free words of the to-space are gap_start..gap_end.
   pub readonly gap_start: Position = 0,
@@ -48,7 +49,7 @@ pub type Halves {
 
   // The scan has yet to visit the last roots_left roots, the links next_link..links_end of one
   // object, and the objects next_object..gap_start. It can stop between any two links.
-  pub readonly roots_left: Position = 0,
+  pub readonly roots_left: WordCount = 0,
   pub readonly next_link: Position = 0,
   pub readonly links_end: Position = 0,
   pub readonly next_object: Position = 0,
@@ -84,7 +85,7 @@ pub fn Halves.new(limits: Limits, first_serial: Int) -> Halves {
 pub fn Halves.gap(self) -> Int { @gap_end - @gap_start }
 
 // The words that have been copied since the last flip.
-pub fn Halves.copied(self) -> Position { @gap_start }
+pub fn Halves.copied(self) -> WordCount { @gap_start }
 
 // The roots and copied words that the scan hasn't passed.
 pub fn Halves.unscanned(self) -> Int {
@@ -108,14 +109,14 @@ pub inline fn Halves.place(edit self, link_count: Size, word_count: Size) -> u32
   u32(@gap_end)
 }
 
-pub inline fn Halves.store(edit self, slot: Int, value: u32) { @to[slot] = value }
+pub inline fn Halves.store(edit self, position: Int, value: u32) { @to[position] = value }
 
-pub inline fn Halves.store_all(edit self, slot: Int, values: [u32]) {
-  @to[slot..slot + values.size].copy_from(values)
+pub inline fn Halves.store_all(edit self, position: Int, values: [u32]) {
+  @to[position..position + values.size].copy_from(values)
 }
 
-pub inline fn Halves.fill(edit self, slot: Int, count: Size, value: u32) {
-  @to[slot..slot + count].fill(value)
+pub inline fn Halves.fill(edit self, position: Int, count: Size, value: u32) {
+  @to[position..position + count].fill(value)
 }
 
 // These two tell the model what the program has just written. They compile to nothing.

@@ -6,11 +6,15 @@
 //
 // Slots are opened in order, as they're needed. Releasing all handles just closes them again, which
 // takes a fixed time however many there are. What's left in a closed slot is never read.
-import ./halves { Position }
+import ./header { max_address }
+import ./limits { WordCount }
 
 // Keeps an object alive, and finds it again after any number of allocations. Copies of a handle are
 // the same handle. It has no `==`, since two that differ may hold one object.
-pub type Handle { internal readonly slot: Position, serial: Serial }
+pub type Handle { internal readonly slot: Slot, serial: Serial }
+
+// The index of a handle's entry in the table.
+type Slot = Int where 0 <= it <= max_address
 
 type Serial = Int where it >= 0
 
@@ -51,7 +55,7 @@ pub type Handles {
 
 // Handles from two tables only pass for each other if their serial numbers meet, so start each
 // table at a random one.
-pub fn Handles.new(count: Position, first_serial: Int) -> Handles {
+pub fn Handles.new(count: WordCount, first_serial: Int) -> Handles {
   require first_serial >= 0
   claim result.count() == count and result.in_use == 0 and result.most_in_use == 0
   claim every slot in 0..count { result.is_vacant(slot) }
@@ -115,7 +119,7 @@ pub inline fn Handles.release_all(edit self) -> Size {
 }
 
 // Tests the program's handle.
-pub inline fn Handles.slot_of(self, handle: Handle) -> Position {
+pub inline fn Handles.slot_of(self, handle: Handle) -> Slot {
   if not @has(handle) { released() }
   handle.slot
 }

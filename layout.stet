@@ -188,8 +188,8 @@ spec fn Layout.has_link(self, id: Int, index: Int) -> Bool {
   }
 }
 
-spec fn Layout.is_unscanned(self, slot: Int) -> Bool {
-  @next_link <= slot < @links_end or @next_object <= slot < @gap_start
+spec fn Layout.is_unscanned(self, position: Int) -> Bool {
+  @next_link <= position < @links_end or @next_object <= position < @gap_start
 }
 
 spec fn Layout.has_roots(self) -> Bool {
@@ -320,8 +320,8 @@ pub spec fn Layout.after_move(self, object: Int, copied: Int, to: [u32], from: [
   }
 }
 
-pub spec fn Layout.after_store(self, slot: Int, value: u32) -> Layout {
-  Layout { ..self, to: replaced(@to, slot, value) }
+pub spec fn Layout.after_store(self, position: Int, value: u32) -> Layout {
+  Layout { ..self, to: replaced(@to, position, value) }
 }
 
 // The scan has passed the next header.

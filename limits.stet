@@ -1,22 +1,24 @@
 // The limits that a program declares, and whether they can work together.
-import ./halves { Position }
 import ./header { ObjectSize, max_address }
+
+// A number of words. A root is one word, so this counts roots too, and the handles that have them.
+pub type WordCount = Int where 0 <= it <= max_address
 
 // What a program declares about its heap. Sizes are in 32-bit words, and an object takes one word
 // for its header, one for each link and one for each word of data.
 pub data Limits {
   // The size of each half. The more of it that's spare, the less each allocation has to copy.
-  half_size: Position,
+  half_size: WordCount,
 
   // The most that's ever reachable from the roots, the handles and the object being allocated.
-  live_limit: Position,
+  live_limit: WordCount,
 
   // An object is copied whole, so the longest call grows with this.
   largest_object: ObjectSize,
-  root_count: Position,
+  root_count: WordCount,
 
   // The most handles that may be in use at once. A cycle scans each as it does a root.
-  handle_count: Position = 0,
+  handle_count: WordCount = 0,
 }
 
 pub type BadLimits = half_too_small(Size) | too_much_memory

@@ -3,9 +3,8 @@
 // A half's spare words, those beyond the live limit, are split in two. A cycle starts when less
 // than one part is free, and its allocations have to fit in what's free then. So when it ends, the
 // live data and those allocations leave about one part free again, which is room for the next.
-import ./halves { Position }
 import ./header { ObjectSize, max_address }
-import ./limits { BadLimits, Limits }
+import ./limits { BadLimits, Limits, WordCount }
 
 // Steps of collection for each word that's allocated.
 type Rate = Int where 0 <= it <= 3 * max_address
@@ -14,7 +13,7 @@ pub type Pace {
   pub readonly limits: Limits,
 
   // A cycle starts once an allocation has left less room than this.
-  pub readonly low_room: Position,
+  pub readonly low_room: WordCount,
 
   // The rate that finishes the longest cycle in the least room.
   pub readonly top_rate: Rate,
@@ -55,7 +54,7 @@ pub fn Pace.new(limits: Limits) -> Pace fails BadLimits {
 // The most steps that a cycle can still take: one for each word that's waiting to be scanned, and
 // two for each that may yet be copied. Once more than the live limit has been copied, the only
 // bound that's left is what the from-space held.
-pub inline fn Pace.work_left(self, unscanned: Int, copied: Position, from_used: Position) -> Int {
+pub inline fn Pace.work_left(self, unscanned: Int, copied: WordCount, from_used: WordCount) -> Int {
   most_live = if copied <= @limits.live_limit { @limits.live_limit } else { from_used }
   unscanned + 2 * (most_live - copied)
 }
@@ -64,7 +63,7 @@ pub fn Pace.max_effort(self) -> Size { @top_rate * @limits.largest_object }
 
 // The steps that an allocation has to take: its share of the work that's left, in proportion to the
 // part of the remaining room that it takes.
-pub inline fn Pace.effort(edit self, size: ObjectSize, work_left: Size, room: Position) -> Size {
+pub inline fn Pace.effort(edit self, size: ObjectSize, work_left: Size, room: WordCount) -> Size {
   require size <= @limits.largest_object
   claim result <= @max_effort()
 

@@ -5,13 +5,13 @@
 //
 // A root is closed when its slot is, and then counts as null, whatever was left in it. That's how
 // releasing all handles drops their objects without visiting them.
-import ./halves { Position, null }
+import ./halves { null }
 import ./handles { Handle, Handles, OutOfHandles }
-import ./limits { Limits }
+import ./limits { Limits, WordCount }
 
 pub type Roots {
   pub readonly links: List<u32>,
-  pub readonly numbered_count: Position,
+  pub readonly numbered_count: WordCount,
   pub readonly handles: Handles,
 } where numbered_count + handles.open_slots <= links.size
   claim @links.size == @numbered_count + @handles.count()
