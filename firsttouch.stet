@@ -16,7 +16,7 @@ part promises, proofs/calls
 
 import clock
 import ./halves { Halves, Position, null }
-import ./handles
+import ./handle_table
 import ./header
 import ./layout { Layout }
 import ./limits
@@ -25,8 +25,8 @@ import ./pace { Pace }
 
 pub type Limits = limits.Limits
 pub type BadLimits = limits.BadLimits
-pub type Handle = handles.Handle
-pub type OutOfHandles = handles.OutOfHandles
+pub type Handle = handle_table.Handle
+pub type OutOfHandles = handle_table.OutOfHandles
 
 // The ranges of the numbers in Limits. Test one that's read at run time with `of`.
 pub type WordCount = limits.WordCount

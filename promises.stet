@@ -105,7 +105,7 @@ internal spec fn CopyingHeap.object_of(self, links: [Ref?], words: [u32]) -> mod
   model.Object { links: links.map(link => @target_of(link)), words }
 }
 
-spec fn CopyingHeap.handles(self) -> handles.Handles { @halves.roots.handles }
+spec fn CopyingHeap.handles(self) -> handle_table.HandleTable { @halves.roots.handles }
 
 // The index of a handle's root, in memory and in the model.
 spec fn CopyingHeap.root_of(self, handle: Handle) -> Int {

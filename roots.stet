@@ -6,13 +6,13 @@
 // A root is closed when its slot is, and then counts as null, whatever was left in it. That's how
 // releasing all handles drops their objects without visiting them.
 import ./halves { null }
-import ./handles { Handle, Handles, OutOfHandles }
+import ./handle_table { Handle, HandleTable, OutOfHandles }
 import ./limits { Limits, WordCount }
 
 pub type Roots {
   pub readonly links: List<u32>,
   pub readonly numbered_count: WordCount,
-  pub readonly handles: Handles,
+  pub readonly handles: HandleTable,
 } where numbered_count + handles.open_slots <= links.size
   claim @links.size == @numbered_count + @handles.count()
 
@@ -22,7 +22,7 @@ pub fn Roots.new(limits: Limits, first_serial: Int) -> Roots {
   Roots {
     links: List.filled(limits.all_roots(), null),
     numbered_count: limits.root_count,
-    handles: Handles(limits.handle_count, first_serial),
+    handles: HandleTable(limits.handle_count, first_serial),
   }
 }
 

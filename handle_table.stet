@@ -29,7 +29,7 @@ pub OutOfHandles is Shown {
   }
 }
 
-pub type Handles {
+pub type HandleTable {
   // The serial number of each open slot's handle.
   serials: List<Int>,
 
@@ -55,7 +55,7 @@ pub type Handles {
 
 // Handles from two tables only pass for each other if their serial numbers meet, so start each
 // table at a random one.
-pub fn Handles.new(count: WordCount, first_serial: Int) -> Handles {
+pub fn HandleTable.new(count: WordCount, first_serial: Int) -> HandleTable {
   require first_serial >= 0
   claim result.count() == count and result.in_use == 0 and result.most_in_use == 0
   claim every slot in 0..count { result.is_vacant(slot) }
@@ -63,14 +63,14 @@ pub fn Handles.new(count: WordCount, first_serial: Int) -> Handles {
   // The system may put off supplying a page of zeros until it's used.
   claim not result.serials.has(0) and every at in 1..count { result.vacant_slots[at] != 0 }
 
-  Handles {
+  HandleTable {
     serials: List.filled(count, vacant),
     vacant_slots: List.filled_by(count, slot => u32(slot)),
     next_serial: first_serial,
   }
 }
 
-pub inline fn Handles.hand_out(edit self) -> Handle fails OutOfHandles {
+pub inline fn HandleTable.hand_out(edit self) -> Handle fails OutOfHandles {
   claim fails == (old @in_use == @count())
   claim if fails { identical(self, old self) }
   claim if succeeds {
@@ -95,7 +95,7 @@ pub inline fn Handles.hand_out(edit self) -> Handle fails OutOfHandles {
   handle
 }
 
-pub inline fn Handles.release(edit self, handle: Handle) {
+pub inline fn HandleTable.release(edit self, handle: Handle) {
   claim (old self).has(handle) and @is_vacant(handle.slot)
   claim @differs_only_at(handle.slot, old self) and @in_use == old @in_use - 1
 
@@ -106,12 +106,12 @@ pub inline fn Handles.release(edit self, handle: Handle) {
 }
 
 // Returns the number that were in use.
-pub inline fn Handles.release_all(edit self) -> Size {
+pub inline fn HandleTable.release_all(edit self) -> Size {
   claim result == old @in_use and @in_use == 0
   claim every slot in 0..@count() { @is_vacant(slot) }
 
   // It writes to no slot, and goes on from the same serial number.
-  claim identical(self, Handles { ..old self, in_use: 0, open_slots: 0 })
+  claim identical(self, HandleTable { ..old self, in_use: 0, open_slots: 0 })
 
   released_count = @in_use
   (@in_use, @open_slots) = (0, 0)
@@ -119,12 +119,12 @@ pub inline fn Handles.release_all(edit self) -> Size {
 }
 
 // Tests the program's handle.
-pub inline fn Handles.slot_of(self, handle: Handle) -> Slot {
+pub inline fn HandleTable.slot_of(self, handle: Handle) -> Slot {
   if not @has(handle) { released() }
   handle.slot
 }
 
-pub inline fn Handles.has(self, handle: Handle) -> Bool {
+pub inline fn HandleTable.has(self, handle: Handle) -> Bool {
   handle.slot < @open_slots and @serials[handle.slot] == handle.serial
 }
 
@@ -132,18 +132,20 @@ fn released() -> never { panic("a Handle has been released, or is from another h
 
 // The rest are the terms of the claims.
 
-pub spec fn Handles.count(self) -> Int { @serials.size }
+pub spec fn HandleTable.count(self) -> Int { @serials.size }
 
-pub spec fn Handles.is_vacant(self, slot: Int) -> Bool { @serial_in(slot) == vacant }
+pub spec fn HandleTable.is_vacant(self, slot: Int) -> Bool { @serial_in(slot) == vacant }
 
-spec fn Handles.serial_in(self, slot: Int) -> Int {
+spec fn HandleTable.serial_in(self, slot: Int) -> Int {
   if 0 <= slot < @open_slots { @serials[slot] } else { vacant }
 }
 
 // The handle's serial number has been used, so no later handle can be the same as it.
-pub spec fn Handles.has_handed_out(self, handle: Handle) -> Bool { handle.serial < @next_serial }
+pub spec fn HandleTable.has_handed_out(self, handle: Handle) -> Bool {
+  handle.serial < @next_serial
+}
 
-spec fn Handles.differs_only_at(self, slot: Int, earlier: Handles) -> Bool {
+spec fn HandleTable.differs_only_at(self, slot: Int, earlier: HandleTable) -> Bool {
   @serials.size == earlier.serials.size
     and (every at in 0..@serials.size { at == slot or @serial_in(at) == earlier.serial_in(at) })
     and @next_serial >= earlier.next_serial

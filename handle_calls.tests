@@ -1,4 +1,4 @@
-// Handles, as a program that imports the package sees them.
+// Tests the calls on handles, as a program that imports the package makes them.
 import sim
 import tasks
 import ./firsttouch { Call, CopyingHeap, Handle, Limits, OutOfHandles, Ref, Report }

@@ -1,5 +1,7 @@
+// Tests the table of slots and serial numbers by itself. handle_calls.tests has the heap's calls.
+
 test "a slot is reused at once, under a new serial number" {
-  var table = Handles(count: 2, first_serial: each(0, (1 << 62) - 1))
+  var table = HandleTable(count: 2, first_serial: each(0, (1 << 62) - 1))
   (first, second) = (table.hand_out(), table.hand_out())
   expect table.hand_out() fails OutOfHandles {}
 
@@ -10,13 +12,13 @@ test "a slot is reused at once, under a new serial number" {
 }
 
 test "a handle from a larger table isn't in use, though its serial number is" {
-  var small = Handles(count: 1, first_serial: 1), large = Handles(count: 2, first_serial: 0)
+  var small = HandleTable(count: 1, first_serial: 1), large = HandleTable(count: 2, first_serial: 0)
   _ = small.hand_out()
   expect not small.has(large.hand_out()) and not small.has(large.hand_out())
 }
 
 test "releasing all ends every handle, whether or not its slot has been reused" {
-  var table = Handles(count: 3, first_serial: 0)
+  var table = HandleTable(count: 3, first_serial: 0)
   earlier = List.filled_by(3, _ => table.hand_out())
   table.release(earlier[each(0..3)])
   expect table.release_all() == 2
@@ -33,7 +35,7 @@ test "releasing all ends every handle, whether or not its slot has been reused" 
 // A step either hands one out, or releases one of those that are in use.
 test "handles can be released in any order, or all at once" (first: List<u8?>, second: List<u8?>) {
   count = each(0, 1, 5)
-  var table = Handles(count, first_serial: 0), most = 0, ended = List<Handle>()
+  var table = HandleTable(count, first_serial: 0), most = 0, ended = List<Handle>()
   for steps in [first, second, first] {
     var in_use = List<Handle>()
     for step in steps {
