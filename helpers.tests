@@ -17,6 +17,15 @@ pub fn words_of(heap: CopyingHeap, object: Ref) -> List<u32> {
   List.filled_by(heap.word_count(object), index => heap.word(object, index))
 }
 
+// README.md's two cycles' worth of calls, by its formulas.
+pub fn most_refusals(limits: Limits) -> Int {
+  room = (limits.half_size - limits.live_limit) / 2 - limits.largest_object
+  roots = limits.root_count + limits.handle_count
+  top_rate = (2 * limits.live_limit + roots).ceil_div(room)
+  two_cycles = 2 * (roots + limits.half_size + limits.live_limit)
+  1 + two_cycles / (top_rate * limits.largest_object)
+}
+
 // The program runs in a task of its own, so it has to make its own heap.
 pub fn expect_panic<E: Copy>(program: concurrent fn() -> () fails E) {
   sim.allow_panics(1)
