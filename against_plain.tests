@@ -14,7 +14,7 @@ type Twins {
   plain: PlainHeap,
 
   // Every Ref that the program has been given since its last allocation.
-  held: List<Held> = [],
+  given: List<Given> = [],
 
   // The handles that are in use, in the plain heap's order.
   handles: List<Handle> = [],
@@ -27,7 +27,8 @@ type Twins {
   live_at_flip: Int = 0,
 }
 
-data Held { ref: Ref, id: Id }
+// A Ref that the real heap has given, and the same object in the plain one.
+data Given { ref: Ref, id: Id }
 
 fn Twins.new(limits: Limits) -> Twins {
   Twins {
@@ -39,11 +40,11 @@ fn Twins.new(limits: Limits) -> Twins {
 
 fn Twins.memory(self) -> read Halves { halves_of(@heap) }
 
-fn Twins.receive(edit self, ref: Ref?, id: Id?) -> Held? {
+fn Twins.receive(edit self, ref: Ref?, id: Id?) -> Given? {
   expect (ref is none) == (id is none)
-  received = Held { ref: try ref, id: try id }
+  received = Given { ref: try ref, id: try id }
   expect is_in_use(@memory(), position_of(received.ref))
-  for other in @held {
+  for other in @given {
     expect (other.ref == received.ref) == (other.id == received.id)
   }
 
@@ -51,7 +52,7 @@ fn Twins.receive(edit self, ref: Ref?, id: Id?) -> Held? {
   expect @heap.link_count(received.ref) == object.links.size
   expect @heap.word_count(received.ref) == object.words.size
   for index, word in object.words { expect @heap.word(received.ref, index) == word }
-  @held.push(received)
+  @given.push(received)
   received
 }
 
@@ -60,28 +61,31 @@ fn is_in_use(space: Halves, position: u32) -> Bool {
   position < space.gap_start or space.gap_end <= position < space.to.size
 }
 
-fn Twins.root(edit self, index: Int) -> Held? {
+// Makes a read. One that copies an object takes a step for each word, and one to mend its link.
+fn Twins.measure_read(edit self, kind: CallKind, read_from: fn(edit CopyingHeap) -> Ref?) -> Ref? {
   before = @memory().gap_start
-  ref = @heap.root(index)
-  if @memory().gap_start > before { @expect_reported(:root, 1 + @memory().gap_start - before) }
+  ref = read_from(edit @heap)
+  copied = @memory().gap_start - before
+  if copied > 0 { @expect_reported(kind, 1 + copied) }
+  ref
+}
 
+fn Twins.root(edit self, index: Int) -> Given? {
+  ref = @measure_read(:root, (edit heap) => heap.root(index))
   @receive(ref, @plain.roots[index])
 }
 
-fn Twins.link(edit self, object: Held, index: Int) -> Held? {
-  before = @memory().gap_start
-  ref = @heap.link(object.ref, index)
-  if @memory().gap_start > before { @expect_reported(:link, 1 + @memory().gap_start - before) }
-
+fn Twins.link(edit self, object: Given, index: Int) -> Given? {
+  ref = @measure_read(:link, (edit heap) => heap.link(object.ref, index))
   @receive(ref, @plain.objects[object.id].links[index])
 }
 
-fn Twins.set_root(edit self, index: Int, target: Held?) {
+fn Twins.set_root(edit self, index: Int, target: Given?) {
   @heap.set_root(index, target?.ref)
   @plain.roots[index] = target?.id
 }
 
-fn Twins.hold(edit self, object: Held) {
+fn Twins.hold(edit self, object: Given) {
   if @handles.size == @limits.handle_count {
     expect @heap.hold(object.ref) fails OutOfHandles {}
     return
@@ -92,15 +96,13 @@ fn Twins.hold(edit self, object: Held) {
   @most_handles = max(@most_handles, @handles.size)
 }
 
-fn Twins.read(edit self, index: Int) -> Held? {
-  before = @memory().gap_start
-  ref = @heap.read(@handles[index])
-  if @memory().gap_start > before { @expect_reported(:handle, 1 + @memory().gap_start - before) }
-
+fn Twins.read(edit self, index: Int) -> Given? {
+  handle = @handles[index]
+  ref = @measure_read(:handle, (edit heap) => heap.read(handle))
   @receive(ref, @plain.handles[index])
 }
 
-fn Twins.repoint(edit self, index: Int, object: Held) {
+fn Twins.repoint(edit self, index: Int, object: Given) {
   @heap.repoint(@handles[index], object.ref)
   @plain.handles[index] = object.id
 }
@@ -117,8 +119,8 @@ fn Twins.release_all(edit self) {
 }
 
 // Returns none if the heap is full.
-fn Twins.allocate(edit self, links: [Held?], words: [u32]) -> Held? {
-  @held.clear()
+fn Twins.allocate(edit self, links: [Given?], words: [u32]) -> Given? {
+  @given.clear()
   before = copy @memory()
   cycles = @heap.report().cycles_started
   ref: Ref? = @heap.allocate(links.map(link => link?.ref), words) catch :full { none }
@@ -181,8 +183,8 @@ fn Twins.expect_same_objects(self) {
     pending.push((space.roots.get(space.roots.index_of_handle(@handles[index])), some(id)))
   }
 
-  for each_held in @held {
-    pending.push((space.link_to(position_of(each_held.ref)), some(each_held.id)))
+  for object in @given {
+    pending.push((space.link_to(position_of(object.ref)), some(object.id)))
   }
 
   while pending.pop() is some((stored, target)) {
@@ -215,8 +217,8 @@ fn Twins.expect_same_objects(self) {
 // Reads or writes something at random.
 fn Twins.touch(edit self, edit rng: random.Rng) {
   if rng.chance(0.3) { @touch_handle(edit rng) }
-  object = rng.choice(@held)
-  target = if rng.chance(0.1) { none } else { rng.choice(@held) }
+  object = rng.choice(@given)
+  target = if rng.chance(0.1) { none } else { rng.choice(@given) }
   if object is some(picked) and rng.chance(0.8) {
     link_count = @plain.objects[picked.id].links.size
     word_count = @plain.objects[picked.id].words.size
@@ -239,7 +241,7 @@ fn Twins.touch(edit self, edit rng: random.Rng) {
 
 fn Twins.touch_handle(edit self, edit rng: random.Rng) {
   if rng.chance(0.02) { @release_all() }
-  object = rng.choice(@held)
+  object = rng.choice(@given)
   if @handles.is_empty() or rng.chance(0.3) {
     if object is some(picked) { @hold(picked) }
     return
@@ -264,8 +266,8 @@ fn Twins.grow(edit self, edit rng: random.Rng, most_live: Int) -> Bool {
   largest = @limits.largest_object
   size = if rng.chance(0.2) { largest } else { 1 + rng.below(largest) }
   root = rng.below(@plain.roots.size)
-  var links = List<Held?>(), words = List<u32>()
-  for _ in 0..rng.below(size) { links.push(rng.choice(@held)) }
+  var links = List<Given?>(), words = List<u32>()
+  for _ in 0..rng.below(size) { links.push(rng.choice(@given)) }
   while 1 + links.size + words.size < size { words.push(random_word(edit rng)) }
 
   is_kept = not links.is_empty() and rng.chance(0.6)
@@ -320,7 +322,7 @@ test "over the limit, nothing is lost, and the heap recovers when data is droppe
   for root in 0..limits.root_count { twins.set_root(root, none) }
   if rng.chance(0.5) { twins.release_all() }
   while not twins.handles.is_empty() { twins.release(0) }
-  twins.held.clear()
+  twins.given.clear()
   var refusals = 0
   for _ in 0..most_refusals(limits) + 100 {
     refusals += Int(not twins.grow(edit rng, limits.live_limit))
