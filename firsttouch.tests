@@ -1,6 +1,9 @@
 import sim
 import tasks
-import ./helpers { allocate_fillers, expect_panic, most_refusals, usual, words_of }
+import ./helpers {
+  allocate_fillers, expect_panic, grow_chain, most_refusals, run_until_flip, run_whole_cycle, usual,
+  words_of,
+}
 
 const small = Limits { half_size: 120, live_limit: 60, largest_object: 6, root_count: 3 }
 
@@ -8,12 +11,6 @@ const small = Limits { half_size: 120, live_limit: 60, largest_object: 6, root_c
 pub fn halves_of(heap: CopyingHeap) -> read Halves { heap.halves }
 
 pub fn position_of(object: Ref) -> u32 { object.position }
-
-// Allocates garbage until a cycle has just begun, so that nothing reachable has been copied.
-fn CopyingHeap.run_until_flip(edit self) {
-  before = @cycles_started
-  while @cycles_started == before { _ = @allocate([], []) }
-}
 
 test "an object holds what it was given, and what's written to it" {
   var heap = CopyingHeap(small)
@@ -49,7 +46,7 @@ test "two links to one object are equal, though only one has been updated" {
   track = heap.allocate([], [7])
   heap.set_root(0, track)
   heap.set_root(1, heap.allocate([track], []))
-  heap.run_until_flip()
+  _ = run_until_flip(edit heap)
 
   direct = heap.root(0)
   menu = try heap.root(1)
@@ -96,7 +93,7 @@ test "the report names the first of the longest calls" {
     == Report { longest_call: none, step_bound: 54, cycles_started: 0, most_copied: 0 }
 
   heap.set_root(0, heap.allocate_blank(0, 5))
-  heap.run_until_flip()
+  _ = run_until_flip(edit heap)
   expect heap.report().longest_call == Call { kind: :allocate, steps: 6 }
 
   // Reading the root now copies all six words.
@@ -121,7 +118,7 @@ test "between cycles, a larger object is still the longest call, or still refuse
   }
 
   heap.set_root(0, heap.allocate_blank(0, 5))
-  heap.run_whole_cycle()
+  run_whole_cycle(edit heap)
   expect (try heap.report().longest_call).steps > 7
   expect heap.allocate_blank(0, 6) fails :too_large
 }
@@ -129,7 +126,7 @@ test "between cycles, a larger object is still the longest call, or still refuse
 test "reading a link can be the longest call" {
   var heap = CopyingHeap(small)
   heap.set_root(0, heap.allocate([heap.allocate_blank(0, 5)], []))
-  heap.run_until_flip()
+  _ = run_until_flip(edit heap)
   _ = heap.link(try heap.root(0), 0)
   expect heap.report().longest_call == Call { kind: :link, steps: 7 }
 }
@@ -233,7 +230,7 @@ test "an old address that the scan has missed isn't given out" {
     var heap = CopyingHeap(small)
     heap.set_root(0, heap.allocate([], [7]))
     missed = heap.halves.roots.get(0)
-    heap.run_whole_cycle()
+    run_whole_cycle(edit heap)
     heap.halves.roots.set(0, missed)
     heap.root(0) is none
   }) fails tasks.StopReport { .. }
@@ -296,13 +293,13 @@ test "a full heap recovers within two cycles' worth of calls, whenever data is d
   }
 
   var heap = CopyingHeap(limits)
-  for _ in 0..29 { heap.push_links(2) }
+  for _ in 0..29 { grow_chain(edit heap) }
   heap.set_root(1, heap.root(0))
   while heap.report().most_copied < limits.half_size {
-    heap.push_links(2) catch :full { continue }
+    grow_chain(edit heap) catch :full { continue }
   }
 
-  for _ in 0..each(0..=most_refusals(limits)) { expect heap.push_links(2) fails :full }
+  for _ in 0..each(0..=most_refusals(limits)) { expect grow_chain(edit heap) fails :full }
 
   heap.set_root(0, none)
   var refusals = 0
@@ -316,24 +313,10 @@ test "a full heap recovers within two cycles' worth of calls, whenever data is d
   expect 0 < refusals <= most_refusals(limits)
 }
 
-// Allocates, or tries to, until a new cycle has started and ended.
-fn CopyingHeap.run_whole_cycle(edit self) {
-  before = @cycles_started
-  while @cycles_started == before or @halves.is_collecting() {
-    _ = @allocate([], []) catch :full { continue }
-  }
-}
-
-// Adds an object to the front of the list in root 0. All of its links lead to the rest of the list.
-fn CopyingHeap.push_links(edit self, size: Int) {
-  links = List<Ref?>.filled(size - 1, @root(0))
-  @set_root(0, @allocate(links, []))
-}
-
 test "a heap that's filled to the last word can still be read and emptied" {
   var heap = CopyingHeap(small), length = 0
   for _ in 0..200 {
-    heap.push_links(2) catch :full { continue }
+    grow_chain(edit heap) catch :full { continue }
     length += 1
   }
 
@@ -344,8 +327,8 @@ test "a heap that's filled to the last word can still be read and emptied" {
   expect node is none
 
   heap.set_root(0, none)
-  heap.run_whole_cycle()
-  for _ in 0..30 { expect heap.push_links(2) succeeds }
+  run_whole_cycle(edit heap)
+  for _ in 0..30 { expect grow_chain(edit heap) succeeds }
 }
 
 // Objects that are all links take the most steps to scan, and no read helps with the copying.
@@ -356,11 +339,11 @@ test "a cycle ends in time with live data exactly at the limit" {
   limits = Limits { ..small, half_size: 60 + spare, live_limit: 60, root_count, handle_count }
   var heap = CopyingHeap(limits), live = garbage_size
   for _ in 0..(60 - garbage_size) / 2 - 1 {
-    heap.push_links(2)
+    grow_chain(edit heap)
     live += 2
   }
 
-  heap.push_links(60 - live)
+  grow_chain(edit heap, link_count: 60 - live - 1)
   for _ in 0..200 { expect heap.allocate_blank(garbage_size - 1, 0) succeeds }
 
   report = heap.report()
@@ -374,7 +357,7 @@ test "a Ref expires even in an allocation that's refused as full" {
     var heap = CopyingHeap(small)
     loop {
       list = heap.root(0)
-      heap.push_links(2) catch :full { return heap.link_count(list else return 0) }
+      grow_chain(edit heap) catch :full { return heap.link_count(list else return 0) }
     }
   }) fails tasks.StopReport { .. }
 }
@@ -383,7 +366,7 @@ test "an allocation that's refused as full still panics at an expired link" {
   sim.allow_panics(1)
   expect tasks.isolated(() => {
     var heap = CopyingHeap(small)
-    for _ in 0..60 { heap.push_links(2) }
+    for _ in 0..60 { grow_chain(edit heap) }
     list = heap.root(0)
     expect heap.allocate([list], []) fails :full
     _ = heap.allocate([list], []) catch :full { return }
@@ -394,7 +377,7 @@ test "an allocation that's refused as full still panics at an expired link" {
 test "a link that's kept in a root outlasts its allocation's refusals" {
   var heap = CopyingHeap(small)
   heap.set_root(1, heap.allocate([], [7]))
-  while heap.push_links(2) succeeds {}
+  while grow_chain(edit heap) succeeds {}
   for _ in 0..each(1..=most_refusals(small)) {
     expect heap.allocate([heap.root(1)], []) fails :full
   }

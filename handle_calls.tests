@@ -2,12 +2,15 @@
 import sim
 import tasks
 import ./firsttouch { Call, CopyingHeap, Handle, Limits, OutOfHandles, Ref, Report }
-import ./helpers { allocate_fillers, expect_panic, heap_with, usual, words_of }
-
-// Adds an object of size 16 to the chain in the root.
-fn grow_chain(edit heap: CopyingHeap) {
-  heap.set_root(0, heap.allocate([heap.root(0)], List.filled(14, u32(0))))
+import ./helpers {
+  allocate_fillers, expect_panic, grow_chain, heap_with, most_refusals, run_until_flip, usual,
+  words_of,
 }
+
+const refusals_with_one_handle = most_refusals(Limits { ..usual, handle_count: 1 })
+
+// What's live in the tests of garbage: a chain of 60 objects of 16 words, and the newest filler.
+const chain_and_filler = 60 * 16 + 4
 
 fn handle_counts(heap: CopyingHeap) -> (Int, Int) {
   report = heap.report()
@@ -140,12 +143,12 @@ test "a handle can be the cursor at the back of a queue" {
 test "a held link outlasts its allocation's refusals" {
   var heap = heap_with(1)
   title = heap.hold(heap.allocate([], [42]))
-  while grow_chain(edit heap) succeeds {}
+  while grow_chain(edit heap, word_count: 14) succeeds {}
   expect heap.report().most_copied > 1024
 
   heap.set_root(0, none)
   var track: Ref? = none
-  for _ in 0..=321 {
+  for _ in 0..=refusals_with_one_handle {
     track = heap.allocate([heap.read(title)], []) catch :full { continue }
     break
   }
@@ -169,14 +172,14 @@ test "what released handles held is garbage" {
   var heap = heap_with(100)
   handles = List.filled_by(60, _ => heap.hold(heap.allocate_blank(0, 15)))
   for handle in handles { heap.release(handle) }
-  for _ in 0..60 { grow_chain(edit heap) }
+  for _ in 0..60 { grow_chain(edit heap, word_count: 14) }
   allocate_fillers(edit heap)
-  expect heap.report().most_copied <= 964 and handle_counts(heap) == (0, 60)
+  expect heap.report().most_copied <= chain_and_filler and handle_counts(heap) == (0, 60)
 }
 
 test "what a repointed handle held is garbage" {
   var heap = heap_with(1)
-  for _ in 0..60 { grow_chain(edit heap) }
+  for _ in 0..60 { grow_chain(edit heap, word_count: 14) }
   handle = heap.hold(try heap.root(0))
   heap.set_root(0, none)
   heap.repoint(handle, heap.allocate([], []))
@@ -187,8 +190,7 @@ test "what a repointed handle held is garbage" {
 test "only a read that moves its object is recorded, and no call on a handle ends an address" {
   var heap = heap_with(2)
   handle = heap.hold(heap.allocate_blank(0, 15))
-  var newest = heap.allocate([], [7])
-  while heap.report().cycles_started == 0 { newest = heap.allocate([], [7]) }
+  newest = run_until_flip(edit heap, words: [7])
 
   other = heap.hold(newest)
   heap.repoint(other, heap.read(other))
@@ -267,11 +269,6 @@ fn held_words(edit heap: CopyingHeap, handles: [Handle]) -> List<u32> {
   handles.map(handle => heap.word(heap.read(handle), 0))
 }
 
-// Adds an object of size 16 to the chain in a handle.
-fn grow_held_chain(edit heap: CopyingHeap, chain: Handle) {
-  heap.repoint(chain, heap.allocate([heap.read(chain)], List.filled(14, u32(0))))
-}
-
 test "after releasing all, every handle can be held again" {
   var heap = heap_with(3)
   _ = hold_words(edit heap, [1, 2, 3])
@@ -323,7 +320,7 @@ test "releasing all leaves the roots and the addresses alone, even as a cycle st
   _ = heap.hold(catalog)
   handle = heap.hold(heap.allocate([], [8]))
   cycles = each(0, 1)
-  while heap.report().cycles_started < cycles { allocate_fillers(edit heap, 1) }
+  if cycles == 1 { _ = run_until_flip(edit heap, words: [1, 2, 3]) }
 
   object = heap.read(handle)
   expect heap.release_all() == 2
@@ -338,25 +335,26 @@ test "what all the handles held is garbage" {
   var heap = heap_with(4)
   for _ in 0..4 {
     chain = heap.hold(heap.allocate_blank(1, 14))
-    for _ in 1..15 { grow_held_chain(edit heap, chain) }
+    for _ in 1..15 { grow_chain(edit heap, word_count: 14, held_in: chain) }
   }
 
   expect heap.release_all() == 4
-  for _ in 0..60 { grow_chain(edit heap) }
+  for _ in 0..60 { grow_chain(edit heap, word_count: 14) }
   allocate_fillers(edit heap)
-  expect heap.report().most_copied <= 964
+  expect heap.report().most_copied <= chain_and_filler
 }
 
 test "a full heap recovers when all its handles are released" {
   var heap = heap_with(1)
   chain = heap.hold(heap.allocate_blank(1, 14))
   loop {
-    grow_held_chain(edit heap, chain) catch :full { break }
+    grow_chain(edit heap, word_count: 14, held_in: chain) catch :full { break }
   }
 
   expect heap.release_all() == 1
   is_refused = List.filled_by(10_000, _ => allocate_fillers(edit heap, 1) fails :full)
-  expect is_refused.count(refused => refused) <= 321 and is_refused.last() == false
+  expect is_refused.count(refused => refused) <= refusals_with_one_handle
+    and is_refused.last() == false
 }
 
 test "a day of visitors each hand the guide back" {
