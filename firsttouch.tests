@@ -1,5 +1,3 @@
-import sim
-import tasks
 import ./helpers {
   allocate_fillers, expect_panic, grow_chain, most_refusals, run_until_flip, run_whole_cycle, usual,
   words_of,
@@ -218,22 +216,20 @@ fn make_mistake(mistake: Mistake?, handle_count: WordCount) {
 test "an expired Ref or a bad index panics" {
   handle_count = each(0, 2)
   make_mistake(none, handle_count)
-  sim.allow_panics(1)
   mistake = each(Mistake.all)
-  expect tasks.isolated(() => make_mistake(mistake, handle_count)) fails tasks.StopReport { .. }
+  expect_panic(() => make_mistake(mistake, handle_count))
 }
 
 // The barrier has no mark to trust. It asks the link itself which half it leads to.
 test "an old address that the scan has missed isn't given out" {
-  sim.allow_panics(1)
-  expect tasks.isolated(() => {
+  expect_panic(() => {
     var heap = CopyingHeap(small)
     heap.set_root(0, heap.allocate([], [7]))
     missed = heap.halves.roots.get(0)
     run_whole_cycle(edit heap)
     heap.halves.roots.set(0, missed)
-    heap.root(0) is none
-  }) fails tasks.StopReport { .. }
+    _ = heap.root(0)
+  })
 }
 
 type MixUp =
@@ -269,9 +265,8 @@ fn mix_up_heaps(mix_up: MixUp?) {
 
 test "a Ref from another heap panics" {
   mix_up_heaps(none)
-  sim.allow_panics(1)
   mix_up = each(MixUp.all)
-  expect tasks.isolated(() => mix_up_heaps(mix_up)) fails tasks.StopReport { .. }
+  expect_panic(() => mix_up_heaps(mix_up))
 }
 
 // A Ref passes for another heap's if the two counts are ever the same.
@@ -352,25 +347,22 @@ test "a cycle ends in time with live data exactly at the limit" {
 }
 
 test "a Ref expires even in an allocation that's refused as full" {
-  sim.allow_panics(1)
-  expect tasks.isolated(() => {
+  expect_panic(() => {
     var heap = CopyingHeap(small)
-    loop {
-      list = heap.root(0)
-      grow_chain(edit heap) catch :full { return heap.link_count(list else return 0) }
-    }
-  }) fails tasks.StopReport { .. }
+    var list = heap.root(0)
+    while grow_chain(edit heap) succeeds { list = heap.root(0) }
+    _ = heap.link_count(list else return)
+  })
 }
 
 test "an allocation that's refused as full still panics at an expired link" {
-  sim.allow_panics(1)
-  expect tasks.isolated(() => {
+  expect_panic(() => {
     var heap = CopyingHeap(small)
     for _ in 0..60 { grow_chain(edit heap) }
     list = heap.root(0)
     expect heap.allocate([list], []) fails :full
     _ = heap.allocate([list], []) catch :full { return }
-  }) fails tasks.StopReport { .. }
+  })
 }
 
 // This is how README.md says to call again.

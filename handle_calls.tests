@@ -1,6 +1,4 @@
 // Tests the calls on handles, as a program that imports the package makes them.
-import sim
-import tasks
 import ./firsttouch { Call, CopyingHeap, Handle, Limits, OutOfHandles, Ref, Report }
 import ./helpers {
   allocate_fillers, expect_panic, grow_chain, heap_with, most_refusals, run_until_flip, usual,
@@ -77,11 +75,8 @@ fn use_released(call: HandleCall?, holds_between: Int, is_slot_reused: Bool) {
 test "a released handle panics, however many have been handed out since" {
   (holds_between, is_slot_reused) = (each(0, 100_000), each(true, false))
   use_released(none, holds_between, is_slot_reused)
-  sim.allow_panics(1)
   call: HandleCall = each(:read, :repoint, :release)
-  expect tasks.isolated(
-    () => use_released(call, holds_between, is_slot_reused)
-  ) fails tasks.StopReport { .. }
+  expect_panic(() => use_released(call, holds_between, is_slot_reused))
 }
 
 fn use_in_other_heap(call: HandleCall?, other_count: Int) {
@@ -95,9 +90,8 @@ fn use_in_other_heap(call: HandleCall?, other_count: Int) {
 test "a handle from another heap panics" {
   other_count = each(0, 1)
   use_in_other_heap(none, other_count)
-  sim.allow_panics(1)
   call: HandleCall = each(:read, :repoint, :release)
-  expect tasks.isolated(() => use_in_other_heap(call, other_count)) fails tasks.StopReport { .. }
+  expect_panic(() => use_in_other_heap(call, other_count))
 }
 
 fn use_bad_address(call: HandleCall?, handle_count: Int, is_foreign: Bool) {
@@ -113,11 +107,8 @@ fn use_bad_address(call: HandleCall?, handle_count: Int, is_foreign: Bool) {
 test "an old address or another heap's can't be held, whether or not a handle is free" {
   (handle_count, is_foreign) = (each(1, 2), each(true, false))
   use_bad_address(none, handle_count, is_foreign)
-  sim.allow_panics(1)
   call: HandleCall = each(:hold, :repoint)
-  expect tasks.isolated(
-    () => use_bad_address(call, handle_count, is_foreign)
-  ) fails tasks.StopReport { .. }
+  expect_panic(() => use_bad_address(call, handle_count, is_foreign))
 }
 
 test "a handle can be the cursor at the back of a queue" {
@@ -293,11 +284,8 @@ fn use_after_release_all(call: HandleCall?, which: Int, holds_between: Int) {
 test "a handle from before releasing all panics, whether or not its slot is in use again" {
   (which, holds_between) = (each(0, 1), each(0, 1, 2))
   use_after_release_all(none, which, holds_between)
-  sim.allow_panics(1)
   call: HandleCall = each(:read, :repoint, :release)
-  expect tasks.isolated(
-    () => use_after_release_all(call, which, holds_between)
-  ) fails tasks.StopReport { .. }
+  expect_panic(() => use_after_release_all(call, which, holds_between))
 }
 
 test "releasing all gives the number of handles that were in use" {
