@@ -3,7 +3,7 @@
 set -e
 . test/lib/caller.sh
 
-example 2 > src/main.stet
+example builder > src/main.stet
 cat > src/main.tests <<'END'
 import museum/firsttouch { OutOfHandles }
 

@@ -4,7 +4,7 @@ set -e
 . test/lib/caller.sh
 
 # A machine's first build compiles Stet's own runtime too, so that one isn't timed.
-example 1 > src/main.stet
+example queue > src/main.stet
 stet build src/main.stet -o tmp/main
 
 # Prints some code as many times as the first argument says, with each time's number in place of N.

@@ -4,7 +4,7 @@
 set -e
 . test/lib/caller.sh
 
-example 1 > src/main.stet
+example queue > src/main.stet
 stet run src/main.stet > out.txt
 diff - out.txt <<END
 track 3
@@ -13,7 +13,7 @@ track 1
 the longest call took 3 steps of 80 allowed
 END
 
-example 2 > src/main.stet
+example builder > src/main.stet
 stet run src/main.stet > out.txt
 diff - out.txt <<END
 90 seconds

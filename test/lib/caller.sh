@@ -8,7 +8,11 @@ head -1 "$package/package.stet" > package.stet
 stet add "$package" museum/firsttouch
 echo '  may use Random' >> package.stet
 
-# Prints one of README.md's examples, by its number.
+# Prints the block of README.md whose opening fence ends with name=$1, and fails if there's none.
 example() {
-  awk -v n="$1" '/^```$/ { on = 0 } on { print } /^```stet/ { on = ++seen == n }' "$package/README.md"
+  awk -v label="name=$1" '
+    /^```/ { on = $NF == label; found += on; next }
+    on { print }
+    END { exit found != 1 }
+  ' "$package/README.md" || { echo "README.md needs one block named $1" >&2; exit 1; }
 }
