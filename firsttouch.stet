@@ -301,7 +301,8 @@ pub fn CopyingHeap.set_link(edit self, object: Ref, index: Int, target: Ref?) {
 
 pub fn CopyingHeap.set_word(edit self, object: Ref, index: Int, value: u32) {
   spec before = old self
-  spec written = before.model().with_word(before.id_of(object), index, value)
+  spec id = before.id_of(object)
+  spec written = before.model().with_word(id, index, value)
   spec is_proper = before.is_intact() and before.is_own(object)
   claim if is_proper { @has_written(written, before) }
   claim before.accepts(object)
@@ -312,13 +313,7 @@ pub fn CopyingHeap.set_word(edit self, object: Ref, index: Int, value: u32) {
   @halves.note_write(proof_only(written))
   proof if is_proper {
     ref_has_shape(before, object)
-    layout.intact_after_set_word(
-      before.layout(),
-      before.id_of(object),
-      object.position,
-      index,
-      value,
-    )
+    layout.intact_after_set_word(before.layout(), id, object.position, index, value)
   }
 }
 
