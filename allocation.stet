@@ -2,9 +2,10 @@
 // stores the object, and publishes it as a Ref.
 part of firsttouch
 
-// The words that an object would take. A sum that overflows comes out as the largest Int, which is
-// just as much too large.
-fn size_with(link_count: Count, word_count: Count) -> Int {
+// The words that a blank object would take. A sum that would overflow comes out as the largest Int,
+// which is too large as well. `allocate` adds its sizes plainly, since they can't overflow, and
+// calling this would slow its callers' builds.
+fn blank_size(link_count: Count, word_count: Count) -> Int {
   link_count.saturating_add(word_count).saturating_add(1)
 }
 

@@ -190,7 +190,7 @@ pub inline fn CopyingHeap.allocate(edit self, links: [Ref?], words: [u32]) -> Re
   claim never frees
 
   @check_links(links)
-  steps = @reserve(size_with(links.size, words.size))
+  steps = @reserve(1 + links.size + words.size)
   proof if is_proper { object_is_kept(old self, self, links, words) }
   object = @store_object(links, words)
   prove if (old self).keeps_pace() { @can_publish(steps, @halves.room()) }
@@ -217,7 +217,7 @@ pub inline fn CopyingHeap.allocate_blank(edit self, link_count: Count, word_coun
   claim never allocates
   claim never frees
 
-  steps = @reserve(size_with(link_count, word_count))
+  steps = @reserve(blank_size(link_count, word_count))
   object = @store_blank(link_count, word_count)
   prove if (old self).keeps_pace() { @can_publish(steps, @halves.room()) }
   @publish(object, steps)
