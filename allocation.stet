@@ -22,8 +22,8 @@ fn CopyingHeap.check_links(self, links: [Ref?]) {
   }
 }
 
-// The first part of an allocation sees that there's room for `size` words. Returns the steps that
-// the call will have taken once it has filled them in.
+// Sees that there's room for `size` words. Returns the steps that the call will have taken once it
+// has filled them in.
 fn CopyingHeap.reserve(edit self, size: Int) -> Int {
   require size >= 1
   claim if succeeds { @has_reserved(size, result, old self) }
